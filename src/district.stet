@@ -1,0 +1,129 @@
+// An underground district as its planner describes it, and the whole numbers that follow from that.
+
+// A length in metres, a speed in metres a second, or a density in people a square metre. These
+// ranges are far beyond any real plan, and keep the products below inside their types.
+pub type Thousandths = Decimal(3)
+pub type Measure = Thousandths where 0 < it <= 10_000
+pub type Seconds = Int where 1 <= it <= 10_000
+pub type People = Int where 0 <= it <= 1_000_000_000
+
+// An area is a place with people in it, and a junction is one with none.
+pub data Place { name: Text, people: People = 0, is_exit: Bool = false }
+
+// How fast a crowd moves, and how tightly it's packed as it does.
+pub data Pace { speed: Measure, density: Measure }
+
+pub table Kind | usual_pace: Pace {
+  corridor     | Pace { speed: 1, density: 1.5 }
+  stairs       | Pace { speed: 0.45, density: 2 }
+}
+
+pub data Passage {
+  name: Text,
+  kind: Kind,
+  from: Size,
+  to: Size,
+  length: Measure,
+  width: Measure,
+  pace: Pace,
+  is_one_way: Bool = false,
+  is_closed: Bool = false,
+}
+
+// How many people can enter the passage in one step when it's open, from both ends together.
+pub fn Passage.capacity(self, step: Seconds) -> Int {
+  // It's width × speed × density × step, rounded down.
+  spec billionths = @width.units * @pace.speed.units * @pace.density.units * step
+  claim result * 1_000_000_000 <= billionths < (result + 1) * 1_000_000_000
+
+  Int(i128(@width.units) * @pace.speed.units * @pace.density.units * step / 1_000_000_000)
+}
+
+// How many steps it takes to walk from one end to the other.
+pub fn Passage.travel_steps(self, step: Seconds) -> Size {
+  // It's the fewest steps in which a walker covers the whole length.
+  claim result * step * @pace.speed.units >= @length.units
+  claim (result - 1) * step * @pace.speed.units < @length.units
+  claim result >= 1
+
+  @length.units.ceil_div(@pace.speed.units * step)
+}
+
+pub fn Passage.leads(self, from: Int, to: Int) -> Bool {
+  claim if @is_closed { not result }
+
+  is_forward = from == @from and to == @to
+  is_backward = from == @to and to == @from
+  not @is_closed and (is_forward or (is_backward and not @is_one_way))
+}
+
+pub data District { step: Seconds, places: List<Place>, passages: List<Passage> }
+  where passages.all(passage => passage.from < places.size and passage.to < places.size),
+    passages.all(passage => passage.is_closed or passage.capacity(step) >= 1)
+
+pub fn District.people(self) -> Int { @places.sum(place => place.people) }
+
+// Says for each place whether any walk leads from it to an exit.
+pub fn District.has_way_out(self) -> List<Bool> {
+  claim includes_every_way_out(self, result)
+
+  var has_way_out = @places.map(place => place.is_exit)
+  loop {
+    invariant has_way_out.size == @places.size
+    invariant every at, place in @places {
+      if place.is_exit { has_way_out[at] }
+    }
+
+    var has_grown = false
+    for done, passage in @passages {
+      invariant has_way_out.size == @places.size
+      invariant every at, place in @places {
+        if place.is_exit { has_way_out[at] }
+      }
+
+      invariant has_grown or every earlier in @passages[..done] { spreads(earlier, has_way_out) }
+
+      for (from, to) in [(passage.from, passage.to), (passage.to, passage.from)] {
+        if passage.leads(from, to) and has_way_out[to] and not has_way_out[from] {
+          has_way_out[from] = true
+          has_grown = true
+        }
+      }
+    }
+
+    if not has_grown { return has_way_out }
+  }
+}
+
+// Every exit is marked, and so is every place from which a passage leads to a marked one.
+pub spec fn includes_every_way_out(district: District, is_marked: [Bool]) -> Bool {
+  is_marked.size == district.places.size
+    and (every at, place in district.places {
+      if place.is_exit { is_marked[at] }
+    })
+    and (every passage in district.passages { spreads(passage, is_marked) })
+}
+
+spec fn spreads(passage: Passage, is_marked: [Bool]) -> Bool {
+  passage.from < is_marked.size
+    and passage.to < is_marked.size
+    and (passage.is_closed
+      or ((if is_marked[passage.to] { is_marked[passage.from] })
+        and (if is_marked[passage.from] and not passage.is_one_way { is_marked[passage.to] })))
+}
+
+// Whether open passages lead through these places in turn, and the last of them is an exit.
+pub spec fn is_walk_to_exit(district: District, walk: [Size]) -> Bool {
+  if walk.size == 0 or walk[0] >= district.places.size { return false }
+  if walk.size == 1 { return district.places[walk[0]].is_exit }
+  (any passage in district.passages { passage.leads(walk[0], walk[1]) })
+    and is_walk_to_exit(district, walk[1..])
+}
+
+// Nobody is called cut off who has a way out, however long it is.
+pub proof fn no_way_out_is_missed(district: District, is_marked: [Bool], walk: [Size]) {
+  require includes_every_way_out(district, is_marked), is_walk_to_exit(district, walk)
+  claim is_marked[walk[0]]
+
+  if walk.size > 1 { no_way_out_is_missed(district, is_marked, walk[1..]) }
+}

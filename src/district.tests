@@ -1,0 +1,41 @@
+fn corridor(from: Size, to: Size) -> Passage {
+  Passage {
+    name: "c",
+    kind: :corridor,
+    from,
+    to,
+    length: 10,
+    width: 2,
+    pace: Kind.corridor.usual_pace,
+  }
+}
+
+test "a capacity is rounded down, and a travel time up" {
+  stairs = Passage { ..corridor(0, 1), length: 9, width: 2.4, pace: Kind.stairs.usual_pace }
+  expect stairs.capacity(5) == 10     // from 10.8
+  expect stairs.travel_steps(5) == 4  // exactly
+  expect Passage { ..stairs, length: 9.001 }.travel_steps(5) == 5
+  expect Passage { ..stairs, width: 1.111 }.capacity(1) == 0
+}
+
+test "the largest and smallest measures don't overflow" {
+  huge = Passage { ..corridor(0, 1), width: 10_000, pace: Pace { speed: 10_000, density: 10_000 } }
+  expect huge.capacity(10_000) == 10_000_000_000_000_000 and huge.travel_steps(10_000) == 1
+  slow = Passage { ..corridor(0, 1), length: 10_000, pace: Pace { speed: 0.001, density: 0.001 } }
+  expect slow.capacity(1) == 0 and slow.travel_steps(1) == 10_000_000
+}
+
+test "closed passages and the wrong end of one-way passages are no way out" {
+  district = District {
+    step: 5,
+    places: List.filled_by(6, at => Place { name: "p{at}", is_exit: at == 0 }),
+    passages: [
+      corridor(1, 2),
+      Passage { ..corridor(1, 0), is_one_way: true },
+      Passage { ..corridor(3, 0), is_closed: true },
+      Passage { ..corridor(2, 4), is_one_way: true },
+    ],
+  }
+
+  expect district.has_way_out() == [true, true, true, false, false, false]
+}

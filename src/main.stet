@@ -1,0 +1,3 @@
+import ./district
+
+fn main() {}
