@@ -1,0 +1,47 @@
+// These tests run the real main on a simulated machine.
+import server/scenarios { CommandResult, run_command, write_file }
+
+// The hall's crowd can use both stairs at once, unless a sign sends everyone the same way.
+const small_plan = """
+  area hall people=180
+  area kiosk people=6
+  area store people=4
+  exit north
+  exit south
+  corridor kiosk-door kiosk hall length=5 width=1 one-way
+  corridor store-door store hall length=5 width=1 closed
+  stairs N1 hall north length=9 width=1.2
+  stairs S1 hall south length=18 width=2
+  """
+
+fn with_tool(scene: fn()) {
+  scenarios.run(main, autostart: false, files: [("small", small_plan)], scene)
+}
+
+fn refusal(exit_code: u8, message: Str) -> CommandResult {
+  CommandResult { exit_code, stderr: "upstreet: {message}\n" }
+}
+
+test "lists the capacities that it derives" with scenarios {
+  with_tool(() => {
+    expect run_command("small") == CommandResult {
+      stdout: """
+        passage,kind,from,to,use,people_per_step,steps_to_walk
+        kiosk-door,corridor,kiosk,hall,one-way,7,1
+        store-door,corridor,store,hall,closed,0,1
+        N1,stairs,hall,north,two-way,5,4
+        S1,stairs,hall,south,two-way,9,8
+
+        """,
+    }
+  })
+}
+
+test "says what's wrong with a plan" with scenarios {
+  with_tool(() => {
+    expect run_command("-", input: "\narea a") == refusal(1, "line 2: this area line needs people=")
+    write_file("shift-jis", [u8(0x93), 0x58])
+    expect run_command("shift-jis") == refusal(1, "the plan has to be saved as UTF-8")
+    expect run_command("missing") == refusal(2, "\"missing\": no such file or folder")
+  })
+}
