@@ -9,6 +9,7 @@ pub type People = Int where 0 <= it <= 1_000_000_000
 
 // An area is a place with people in it, and a junction is one with none.
 pub data Place { name: Text, people: People = 0, is_exit: Bool = false }
+  where not is_exit or people == 0
 
 // How fast a crowd moves, and how tightly it's packed as it does.
 pub data Pace { speed: Measure, density: Measure }

@@ -1,0 +1,42 @@
+// The district as the solvers see it: the directions in which people can really walk.
+import ./district { District }
+import ./evacuation { Move }
+
+// One direction of an open passage.
+pub data Way { passage: Size, from: Size, to: Size, capacity: Int, travel_steps: Size }
+
+pub fn Way.move(self, step: Size, people: Size) -> Move {
+  Move { step, passage: @passage, from: @from, to: @to, people }
+}
+
+// `leaving` and `entering` list each place's ways, by their positions in `ways`.
+pub data Network { ways: List<Way>, leaving: List<List<Size>>, entering: List<List<Size>> }
+
+// The ways are in the order of their passages. None leaves an exit, or leads to a cut-off place.
+pub fn Network.of(district: District) -> Network {
+  has_way_out = district.has_way_out()
+  no_ways = List.filled(district.places.size, List<Size>())
+  var network = Network { ways: [], leaving: no_ways, entering: no_ways }
+  for at, passage in district.passages {
+    for (from, to) in [(passage.from, passage.to), (passage.to, passage.from)] {
+      if not passage.leads(from, to) or district.places[from].is_exit or not has_way_out[to] {
+        continue
+      }
+
+      network.leaving[from].push(network.ways.size)
+      network.entering[to].push(network.ways.size)
+      network.ways.push(Way {
+        passage: at,
+        from,
+        to,
+        capacity: passage.capacity(district.step),
+        travel_steps: passage.travel_steps(district.step),
+      })
+    }
+  }
+
+  network
+}
+
+// Time and memory grow with the number of steps, so the caller of each solver says when to give up.
+pub data TooManySteps {}

@@ -1,0 +1,193 @@
+// The quickest flow, on a copy of the network for each time step.
+//
+// Copies are added one at a time. After each, augmenting paths bring as many more people as they
+// can to the exits in that newest step. They never take back an earlier arrival, so the result has
+// the most people out that's possible at every step, and not only at the last.
+import ./district { District }
+import ./evacuation { Evacuation, Move, audit }
+import ./network { Network, TooManySteps }
+
+// A change to the schedule that carries people from one (place, step) to another.
+type Change =
+  | wait               // to the same place, a step later
+  | cancel_wait        // to the same place, a step earlier
+  | walk(Size)         // along this way
+  | cancel_walk(Size)  // back to where and when someone set out along this way
+
+// A (place, step) that the search has found. `change` leads from it to the visit at `next`, which
+// is one closer to the exit.
+type Visit { place: Size, step: Size, change: Change, next: Size }
+
+// Anyone who has no route yet stays where they began, so this is always a schedule that can be
+// walked.
+type Schedule {
+  network: Network,
+  place_count: Size,
+  steps: Size = 0,
+  staying: List<Int> = [],  // for each step and place, how many stay on into the next step
+  walking: List<Int> = [],  // for each step and way, how many set out along it
+
+  // Nobody without a route can be brought to a place before this step. Adding routes and steps
+  // never changes that, so later searches needn't look there again.
+  spent_until: List<Int>,
+
+  visits: List<Visit> = [],     // the latest search, in breadth-first order
+  is_visited: List<Bool> = [],  // for each step and place
+}
+
+fn Schedule.at_place(self, place: Int, step: Int) -> Int { step * @place_count + place }
+fn Schedule.at_way(self, way: Int, step: Int) -> Int { step * @network.ways.size + way }
+fn Schedule.without_route(self, place: Int) -> Int { @staying[@at_place(place, @steps - 1)] }
+
+fn Schedule.add_step(edit self, district: District) {
+  for at, place in district.places {
+    @staying.push(if @steps == 0 { place.people } else { @without_route(at) })
+  }
+
+  @walking.grow_by(@network.ways.size, 0)
+  @is_visited.grow_by(@place_count, false)
+  @steps += 1
+}
+
+inline fn Schedule.visit(edit self, place: Size, step: Int, change: Change, next: Size) {
+  if step < @spent_until[place] or @is_visited[@at_place(place, step)] { return }
+  @is_visited[@at_place(place, step)] = true
+  @visits.push(Visit { place, step, change, next })
+}
+
+// Searches back from the exit in the newest step for a place where someone has no route yet, and
+// returns that visit's position.
+fn Schedule.search(edit self, exit: Size) -> Size? {
+  for visit in @visits { @is_visited[@at_place(visit.place, visit.step)] = false }
+  @visits.clear()
+  @visit(exit, @steps - 1, :wait, 0)
+
+  var at = 0
+  while at < @visits.size {
+    Visit { place, step, .. } = @visits[at]
+    if @without_route(place) > 0 { return at }
+
+    for index in 0..@network.entering[place].size {
+      id = @network.entering[place][index]
+      way = @network.ways[id]
+      start = step - way.travel_steps
+      if start >= 0 and @walking[@at_way(id, start)] < way.capacity {
+        @visit(way.from, start, :walk(id), at)
+      }
+    }
+
+    @visit(place, step - 1, :wait, at)
+    if @staying[@at_place(place, step)] > 0 { @visit(place, step + 1, :cancel_wait, at) }
+    for index in 0..@network.leaving[place].size {
+      id = @network.leaving[place][index]
+      way = @network.ways[id]
+      if @walking[@at_way(id, step)] > 0 {
+        @visit(way.to, step + way.travel_steps, :cancel_walk(id), at)
+      }
+    }
+
+    at += 1
+  }
+
+  for visit in @visits {
+    @spent_until[visit.place] = max(@spent_until[visit.place], visit.step + 1)
+  }
+
+  none
+}
+
+// How many people the visit's change can carry. There's no limit on waiting.
+fn Schedule.room(self, visit: Visit) -> Int? {
+  next = @visits[visit.next]
+  match visit.change {
+    :wait => none
+    :cancel_wait => @staying[@at_place(next.place, next.step)]
+    :walk(id) => @network.ways[id].capacity - @walking[@at_way(id, visit.step)]
+    :cancel_walk(id) => @walking[@at_way(id, next.step)]
+  }
+}
+
+fn Schedule.apply(edit self, visit: Visit, people: Int) {
+  next = @visits[visit.next]
+  match visit.change {
+    :wait => @staying[@at_place(visit.place, visit.step)] += people
+    :cancel_wait => @staying[@at_place(next.place, next.step)] -= people
+    :walk(id) => @walking[@at_way(id, visit.step)] += people
+    :cancel_walk(id) => @walking[@at_way(id, next.step)] -= people
+  }
+}
+
+// Sends as many as fit along the path from this visit to the exit, and returns how many that is.
+fn Schedule.augment(edit self, first: Size) -> Int {
+  start = @visits[first]
+  var people = @without_route(start.place), at = first
+  while at > 0 {
+    if @room(@visits[at]) is some(room) { people = min(people, room) }
+    at = @visits[at].next
+  }
+
+  for step in start.step..@steps { @staying[@at_place(start.place, step)] -= people }
+  at = first
+  while at > 0 {
+    @apply(@visits[at], people)
+    at = @visits[at].next
+  }
+
+  people
+}
+
+// The search gives each direction of a passage the whole capacity. Wherever two people would meet
+// head on, each can instead wait and take over the rest of the other's route, which delays nobody.
+// After that, a passage is used in only one direction at a time.
+fn Schedule.cancel_meetings(edit self) {
+  for back in 1..@network.ways.size {
+    forth = back - 1
+    if @network.ways[forth].passage != @network.ways[back].passage { continue }
+    travel_steps = @network.ways[forth].travel_steps
+    for step in 0..@steps {
+      for other in max(step - travel_steps, 0)..min(step + travel_steps + 1, @steps) {
+        if @walking[@at_way(forth, step)] == 0 { break }
+        meeting = min(@walking[@at_way(forth, step)], @walking[@at_way(back, other)])
+        @walking[@at_way(forth, step)] -= meeting
+        @walking[@at_way(back, other)] -= meeting
+      }
+    }
+  }
+}
+
+fn Schedule.moves(self) -> List<Move> {
+  var moves = List<Move>()
+  for step in 0..@steps {
+    for id, way in @network.ways {
+      people = @walking[@at_way(id, step)]
+      if people > 0 { moves.push(way.move(step, people)) }
+    }
+  }
+
+  moves
+}
+
+pub fn solve(district: District, max_steps: Int) -> Evacuation {
+  var schedule = Schedule {
+    network: Network.of(district),
+    place_count: district.places.size,
+    spent_until: List.filled(district.places.size, 0),
+  }
+
+  var underground = 0
+  for at, has_way_out in district.has_way_out() {
+    if has_way_out { underground += district.places[at].people }
+  }
+
+  while underground > 0 {
+    if schedule.steps >= max_steps { fail TooManySteps {} }
+    schedule.add_step(district)
+    for at, place in district.places {
+      if not place.is_exit { continue }
+      while schedule.search(at) is some(found) { underground -= schedule.augment(found) }
+    }
+  }
+
+  schedule.cancel_meetings()
+  audit(district, schedule.moves()) catch e { panic("the quickest flow failed its audit: {e}") }
+}

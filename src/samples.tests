@@ -1,0 +1,38 @@
+// Districts for the other tests.
+import random
+import ./district { District, Pace, Passage, Place, Thousandths }
+
+// With a step of 1 s and this pace, a width is a capacity and a length is a number of steps.
+const unit_pace = Pace { speed: 1, density: 1 }
+
+// A tangle with up to this many places. It may have parallel, one-way and closed passages, places
+// that are cut off, and no exit at all.
+pub fn tangle(seed: u64, max_places: Int) -> District {
+  var rng = random.new(seed)
+  size = rng.between(2, max_places)
+  exit_count = if rng.chance(0.03) { 0 } else { rng.between(1, min(size - 1, 3)) }
+  var places = List<Place>(), passages = List<Passage>()
+  for at in 0..size {
+    is_exit = at < exit_count
+    people = if is_exit or rng.chance(0.3) { 0 } else { rng.between(1, 30) }
+    places.push(Place { name: "p{at}", people, is_exit })
+  }
+
+  rng.shuffle(edit places)
+  for at in 0..rng.between(size - 1, 2 * size + 1) {
+    from = rng.below(size)
+    passages.push(Passage {
+      name: "w{at}",
+      kind: if rng.chance(0.3) { :stairs } else { :corridor },
+      from,
+      to: (from + rng.between(1, size - 1)) % size,
+      length: Thousandths(rng.between(1, 5)),
+      width: Thousandths(rng.between(1, 4)),
+      pace: unit_pace,
+      is_one_way: rng.chance(0.2),
+      is_closed: rng.chance(0.1),
+    })
+  }
+
+  District { step: 1, places, passages }
+}
