@@ -3,6 +3,7 @@
 // Copies are added one at a time. After each, augmenting paths bring as many more people as they
 // can to the exits in that newest step. They never take back an earlier arrival, so the result has
 // the most people out that's possible at every step, and not only at the last.
+import ./cut { Cut }
 import ./district { District }
 import ./evacuation { Evacuation, Move, audit }
 import ./network { Network, TooManySteps }
@@ -29,7 +30,7 @@ type Schedule {
 
   // Nobody without a route can be brought to a place before this step. Adding routes and steps
   // never changes that, so later searches needn't look there again.
-  spent_until: List<Int>,
+  spent_until: List<Size>,
 
   visits: List<Visit> = [],     // the latest search, in breadth-first order
   is_visited: List<Bool> = [],  // for each step and place
@@ -179,8 +180,12 @@ pub fn solve(district: District, max_steps: Int) -> Evacuation {
     if has_way_out { underground += district.places[at].people }
   }
 
+  // The places and steps that are spent form a minimum cut. The one from the step before the last
+  // shows that the last was needed.
+  var cut = Cut { deadline: 0, beyond_until: [] }
   while underground > 0 {
     if schedule.steps >= max_steps { fail TooManySteps {} }
+    cut = Cut { deadline: schedule.steps, beyond_until: schedule.spent_until }
     schedule.add_step(district)
     for at, place in district.places {
       if not place.is_exit { continue }
@@ -189,5 +194,13 @@ pub fn solve(district: District, max_steps: Int) -> Evacuation {
   }
 
   schedule.cancel_meetings()
-  audit(district, schedule.moves()) catch e { panic("the quickest flow failed its audit: {e}") }
+  evacuation = audit(district, schedule.moves()) catch e {
+    panic("the quickest flow failed its audit: {e}")
+  }
+
+  if evacuation.steps() > 0 and not cut.rules_out_quicker(district, evacuation) {
+    panic("the cut doesn't show that the flow is the quickest")
+  }
+
+  evacuation
 }
