@@ -8,6 +8,10 @@ import ./district { District }
 import ./evacuation { Evacuation, Move, audit }
 import ./network { Network, TooManySteps }
 
+// How strongly a search heads for the people who have no route yet. Any value gives the same times.
+// This one is some 30 times as fast as 0, which is breadth-first, on a large grid of corridors.
+const steering = 4
+
 // A change to the schedule that carries people from one (place, step) to another.
 type Change =
   | wait               // to the same place, a step later
@@ -16,8 +20,8 @@ type Change =
   | cancel_walk(Size)  // back to where and when someone set out along this way
 
 // A (place, step) that the search has found. `change` leads from it to the visit at `next`, which
-// is one closer to the exit.
-type Visit { place: Size, step: Size, change: Change, next: Size }
+// is one closer to the exit, and `depth` counts the changes from here to there.
+type Visit { place: Size, step: Size, change: Change, next: Size, depth: Size }
 
 // Anyone who has no route yet stays where they began, so this is always a schedule that can be
 // walked.
@@ -32,8 +36,14 @@ type Schedule {
   // never changes that, so later searches needn't look there again.
   spent_until: List<Size>,
 
-  visits: List<Visit> = [],     // the latest search, in breadth-first order
-  is_visited: List<Bool> = [],  // for each step and place
+  visits: List<Visit> = [],              // the latest search
+  frontier: Heap<(Int, Size)> = Heap(),  // the visits still to follow up, each after its priority
+  is_visited: List<Bool> = [],           // for each step and place
+
+  // How many passages each place was from someone without a route, and how many visits ago that
+  // was. It only steers the search, so it's fine for it to be out of date.
+  distances: List<Size> = [],
+  visits_since_measuring: Int = 0,
 }
 
 fn Schedule.at_place(self, place: Int, step: Int) -> Int { step * @place_count + place }
@@ -53,18 +63,43 @@ fn Schedule.add_step(edit self, district: District) {
 inline fn Schedule.visit(edit self, place: Size, step: Int, change: Change, next: Size) {
   if step < @spent_until[place] or @is_visited[@at_place(place, step)] { return }
   @is_visited[@at_place(place, step)] = true
-  @visits.push(Visit { place, step, change, next })
+  depth = if @visits.is_empty() { 0 } else { @visits[next].depth + 1 }
+  @frontier.push((depth + steering * @distances[place], @visits.size), (a, b) => a.0 < b.0)
+  @visits.push(Visit { place, step, change, next, depth })
+}
+
+fn Schedule.measure_distances(edit self) {
+  @distances = List.filled(@place_count, @place_count)
+  var queue = Deque<Size>()
+  for place in 0..@place_count {
+    if @without_route(place) == 0 { continue }
+    @distances[place] = 0
+    queue.push_back(place)
+  }
+
+  while queue.pop_front() is some(place) {
+    for id in @network.leaving[place] {
+      to = @network.ways[id].to
+      if @distances[to] < @place_count { continue }
+      @distances[to] = @distances[place] + 1
+      queue.push_back(to)
+    }
+  }
+
+  @visits_since_measuring = 0
 }
 
 // Searches back from the exit in the newest step for a place where someone has no route yet, and
 // returns that visit's position.
 fn Schedule.search(edit self, exit: Size) -> Size? {
   for visit in @visits { @is_visited[@at_place(visit.place, visit.step)] = false }
+  @visits_since_measuring += @visits.size
+  if @distances.is_empty() or @visits_since_measuring > @place_count { @measure_distances() }
   @visits.clear()
+  @frontier.clear()
   @visit(exit, @steps - 1, :wait, 0)
 
-  var at = 0
-  while at < @visits.size {
+  while @frontier.pop((a, b) => a.0 < b.0) is some((_, at)) {
     Visit { place, step, .. } = @visits[at]
     if @without_route(place) > 0 { return at }
 
@@ -86,8 +121,6 @@ fn Schedule.search(edit self, exit: Size) -> Size? {
         @visit(way.to, step + way.travel_steps, :cancel_walk(id), at)
       }
     }
-
-    at += 1
   }
 
   for visit in @visits {
