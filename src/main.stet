@@ -2,22 +2,41 @@
 import cli
 import io
 import system
+import ./district { District }
 import ./listings
+import ./network { TooManySteps }
 import ./plan
+import ./quickest
+import ./report { Approach }
 
 // Finds the least time needed to empty an underground district, and how much fixed signs give away.
 data Options {
-  plan: cli.FileOrDash,  // the district's plan, or - for standard input
+  plan: cli.FileOrDash,       // the district's plan, or - for standard input
+  show: Show = :report,       // what to print; all but the report are CSV
+  max_steps: Size = 100_000,  // give up on an evacuation that takes more time steps than this
 }
 
-Options is cli.Cli { plan as "PLAN" }
+Options is cli.Cli { plan as "PLAN", show as "--show" }
 
-fn answer(plan_bytes: [u8]) -> Text {
-  text = plan_bytes.utf8() else fail NotUtf8 {}
-  listings.passages(plan.parse(text))
-}
-
+type Show = report | passages
 type NotUtf8 {}
+
+fn full_report(district: District, options: Options) -> Text {
+  fastest = quickest.solve(district, options.max_steps)
+  head_count = report.head_count(district, fastest)
+  if fastest.reached == 0 { return head_count }
+
+  approaches = [Approach { title: "Quickest possible", evacuation: fastest }]
+  [head_count, report.times(district, approaches), report.exits(district, approaches)].join("\n")
+}
+
+fn answer(plan_bytes: [u8], options: Options) -> Text {
+  district = plan.parse(plan_bytes.utf8() else fail NotUtf8 {})
+  match options.show {
+    :report => full_report(district, options)
+    :passages => listings.passages(district)
+  }
+}
 
 fn complain(exit_code: u8, message: Str) -> u8 {
   io.report(exit_code, "upstreet: {system.unquoted_line(message)}")
@@ -29,10 +48,14 @@ fn main() -> u8 {
     return complain(2, "{e}")
   }
 
-  output = answer(plan_bytes) catch e {
+  output = answer(plan_bytes, options) catch e {
     return match e {
       NotUtf8(_) => complain(1, "the plan has to be saved as UTF-8")
       plan.Mistake(mistake) => complain(1, "line {mistake.line_number}: {mistake.message}")
+      TooManySteps(_) => complain(
+        1,
+        "emptying the district takes over {options.max_steps} steps: use a longer step, or raise --max-steps",
+      )
     }
   }
 

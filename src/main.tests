@@ -22,9 +22,59 @@ fn refusal(exit_code: u8, message: Str) -> CommandResult {
   CommandResult { exit_code, stderr: "upstreet: {message}\n" }
 }
 
-test "lists the capacities that it derives" with scenarios {
+// By the end of step n, 5 × (n - 4) people have come up N1, and 9 × (n - 8) up S1.
+test "reports on a small district" with scenarios {
   with_tool(() => {
     expect run_command("small") == CommandResult {
+      stdout: """
+        People underground  190
+        Reach the street    186
+        Cut off               4
+
+        NO WAY OUT FROM  People
+        store                 4
+
+        MINUTES TO THE STREET  Half   90%   All
+        Quickest possible      1:10  1:35  1:40
+        These leave out the people who are cut off.
+
+        PEOPLE AT EACH EXIT  Quickest possible
+        north                               80
+        south                              106
+
+        """,
+    }
+  })
+}
+
+test "gives no times if nobody can leave" with scenarios {
+  with_tool(() => {
+    expect run_command("-", input: "area a people=1200") == CommandResult {
+      stdout: """
+        People underground  1,200
+        Reach the street        0
+        Cut off             1,200
+
+        NO WAY OUT FROM  People
+        a                 1,200
+
+        """,
+    }
+  })
+}
+
+test "gives up after the steps that it's allowed" with scenarios {
+  with_tool(() => {
+    expect run_command("small --max-steps 19") == refusal(
+      1,
+      "emptying the district takes over 19 steps: use a longer step, or raise --max-steps",
+    )
+  })
+}
+
+test "lists the capacities that it derives" with scenarios {
+  with_tool(() => {
+    expect run_command("small --show passages") == CommandResult {
       stdout: """
         passage,kind,from,to,use,people_per_step,steps_to_walk
         kiosk-door,corridor,kiosk,hall,one-way,7,1
