@@ -2,6 +2,7 @@
 import cli
 import io
 import system
+import ./crowd
 import ./district { District }
 import ./listings
 import ./network { TooManySteps }
@@ -26,7 +27,11 @@ fn full_report(district: District, options: Options) -> Text {
   head_count = report.head_count(district, fastest)
   if fastest.reached == 0 { return head_count }
 
-  approaches = [Approach { title: "Quickest possible", evacuation: fastest }]
+  nearest = crowd.follow(district, crowd.nearest_exit_signs(district), options.max_steps)
+  approaches = [
+    Approach { title: "Quickest possible", evacuation: fastest },
+    Approach { title: "Nearest-exit signs", evacuation: nearest },
+  ]
   [head_count, report.times(district, approaches), report.exits(district, approaches)].join("\n")
 }
 

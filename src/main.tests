@@ -36,11 +36,12 @@ test "reports on a small district" with scenarios {
 
         MINUTES TO THE STREET  Half   90%   All
         Quickest possible      1:10  1:35  1:40
+        Nearest-exit signs     1:55  3:10  3:30
         These leave out the people who are cut off.
 
-        PEOPLE AT EACH EXIT  Quickest possible
-        north                               80
-        south                              106
+        PEOPLE AT EACH EXIT  Quickest possible  Nearest-exit signs
+        north                               80                 186
+        south                              106                   0
 
         """,
     }

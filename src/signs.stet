@@ -67,6 +67,11 @@ pub spec fn Signs.suit(self, district: District) -> Bool {
   }
 }
 
+// All the places, each before the one that its sign points to.
+pub fn Signs.farthest_first(self) -> List<Size> {
+  List.filled_by(@at.size, place => Size(place)).sorted_by(place => -@signs_left[place])
+}
+
 // Where someone ends up who follows the signs from this place.
 pub fn Signs.destination(self, start: Size) -> Size {
   require start < @at.size

@@ -1,0 +1,109 @@
+// How a crowd moves when everyone follows the signs. Each place has one way on, so the best that
+// anyone can do is to take it as soon as there's room.
+import graph
+import ./district { District }
+import ./evacuation { Evacuation, Move, audit }
+import ./network { Network, TooManySteps }
+import ./signs { Sign, Signs }
+
+pub type Crowd {
+  pub readonly network: Network,
+  pub readonly signed_ways: List<Size?>,  // for each place, the way that its sign points along
+  people: List<Int>,
+  max_steps: Int,
+
+  // For each place and step, how many leave along its signed way. At a place with no sign, such as
+  // an exit, it's how many arrive. No list ends in 0.
+  pub readonly flows: List<List<Int>>,
+}
+
+pub fn Crowd.new(district: District, signs: Signs, max_steps: Int) -> Crowd {
+  network = Network.of(district)
+  var signed_ways = List<Size?>.filled(district.places.size, none)
+  for id, way in network.ways {
+    if signs.at[way.from] is some(sign) and sign.passage == way.passage {
+      signed_ways[way.from] = id
+    }
+  }
+
+  var crowd = Crowd {
+    network,
+    signed_ways,
+    people: district.places.map(place => Int(place.people)),
+    max_steps,
+    flows: List.filled(district.places.size, List<Int>()),
+  }
+
+  for place in signs.farthest_first() { crowd.flows[place] = crowd.flow_at(place) }
+  crowd
+}
+
+// Works out a place's flow from those of the places whose signs point to it.
+fn Crowd.flow_at(self, place: Size) -> List<Int> {
+  var flow = List<Int>()
+  if @people[place] > 0 { flow.push(@people[place]) }
+  for id in @network.entering[place] {
+    way = @network.ways[id]
+    incoming = @flows[way.from]
+    if @signed_ways[way.from] != id or incoming.is_empty() { continue }
+    if incoming.size + way.travel_steps > @max_steps { fail TooManySteps {} }
+    flow.grow_to(incoming.size + way.travel_steps, 0)
+    edit arriving = flow[way.travel_steps..way.travel_steps + incoming.size]
+    for step, people in incoming { arriving[step] += people }
+  }
+
+  capacity = @network.ways[@signed_ways[place] else return flow].capacity
+  var queue = 0
+  for edit people in flow {
+    queue += people
+    people = min(queue, capacity)
+    queue -= people
+  }
+
+  if flow.size + queue.ceil_div(capacity) > @max_steps { fail TooManySteps {} }
+  flow.grow_by(queue / capacity, capacity)
+  if queue % capacity > 0 { flow.push(queue % capacity) }
+  flow
+}
+
+// The evacuation in which everyone follows these signs.
+pub fn follow(district: District, signs: Signs, max_steps: Int) -> Evacuation {
+  crowd = Crowd.new(district, signs, max_steps)
+  var moves = List<Move>()
+  for place, signed_way in crowd.signed_ways {
+    way = crowd.network.ways[signed_way else continue]
+    for step, people in crowd.flows[place] {
+      if people > 0 { moves.push(way.move(step, people)) }
+    }
+  }
+
+  moves.sort_by(move => (move.step, move.passage))
+  audit(district, moves) catch e { panic("the signed flow failed its audit: {e}") }
+}
+
+pub fn signs_along(district: District, network: Network, signed_ways: [Size?]) -> Signs {
+  proposed = signed_ways.map(signed_way => {
+    way = network.ways[try signed_way]
+    some(Sign { passage: way.passage, to: way.to })
+  })
+
+  Signs.of(district, proposed) else panic("the proposed signs failed their check")
+}
+
+// Signs that show the shortest walk to the street, and take no account of queues.
+pub fn nearest_exit_signs(district: District) -> Signs {
+  network = Network.of(district)
+  backward = graph.Network.from_edges(
+    district.places.size,
+    network.ways.map(way => (Int(way.to), Int(way.from))),
+  ) else panic("each way joins two places")
+  var exits = List<Int>()
+  for at, place in district.places {
+    if place.is_exit { exits.push(at) }
+  }
+
+  paths = backward.shortest_paths(exits, network.ways.map(way => u32(way.travel_steps)))
+  signed_ways =
+    List.filled_by(district.places.size, place => paths.last_step(place).map(((_, id)) => Size(id)))
+  signs_along(district, network, signed_ways)
+}

@@ -1,0 +1,39 @@
+import ./district { Passage }
+import ./plan
+import ./quickest
+import ./samples
+
+test "the crowd moves as quickly as any flow that keeps to the signed passages" (seed: u64) {
+  district = samples.tangle(seed, 10)
+  signs = nearest_exit_signs(district)
+  var signed_only = District { ..district, passages: [] }
+  for from, sign in signs.at {
+    Sign { passage, to } = sign else continue
+    signed_only.passages.push(Passage { ..district.passages[passage], from, to, is_one_way: true })
+  }
+
+  evacuation = follow(district, signs, 1000)
+  expect evacuation.arrivals == quickest.solve(signed_only, 1000).arrivals
+  expect evacuation.moves.all(
+    move => signs.at[move.from] == Sign { passage: move.passage, to: move.to }
+  )
+}
+
+test "the nearest exit is the one with the shortest walk, however narrow" {
+  district = plan.parse("""
+    step 1
+    walking stairs speed=1 density=1
+    area shop people=10
+    junction hall
+    exit a
+    exit b
+    stairs wide shop a length=4 width=10
+    corridor link shop hall length=1 width=9
+    stairs narrow hall b length=2 width=1
+    """)
+
+  signs = nearest_exit_signs(district)
+  expect signs.destination(0) == 3
+  expect follow(district, signs, 13).steps() == 13
+  expect follow(district, signs, each(0..13)) fails TooManySteps {}
+}
