@@ -66,6 +66,48 @@ fn Crowd.flow_at(self, place: Size) -> List<Int> {
   flow
 }
 
+// What it takes to turn a sign back: its old way, and each flow that was replaced since, in order.
+pub type Undo { place: Size, way: Size?, flows: List<(Size, List<Int>)> = [] }
+
+// Points a place's sign along this way, which mustn't lead back to it. If emptying the district
+// would then take too many steps, it returns none and leaves things as they were.
+pub fn Crowd.turn_sign(edit self, id: Size) -> Undo? {
+  place = @network.ways[id].from
+  var undo = Undo { place, way: @signed_ways[place] }
+  old_next = @next_place(place) else panic("a place with a way out has a sign")
+  {
+    // Taking the people off their old route first means that they're never on both.
+    @signed_ways[place] = none
+    @update_from(old_next, edit undo)
+    @signed_ways[place] = id
+    undo.flows.push((place, replace(edit @flows[place], @flow_at(place))))
+    @update_from(@network.ways[id].to, edit undo)
+  } catch _ {
+    @turn_back(undo)
+    return none
+  }
+
+  undo
+}
+
+pub fn Crowd.turn_back(edit self, take undo: Undo) {
+  @signed_ways[undo.place] = undo.way
+  while undo.flows.pop() is some((place, flow)) { @flows[place] = flow }
+}
+
+// Works out the flows again from this place toward its exit, until one is unchanged.
+fn Crowd.update_from(edit self, start: Size, edit undo: Undo) {
+  var place = start
+  loop {
+    flow = @flow_at(place)
+    if flow == @flows[place] { return }
+    undo.flows.push((place, replace(edit @flows[place], flow)))
+    place = @next_place(place) else return
+  }
+}
+
+pub fn Crowd.next_place(self, place: Size) -> Size? { @network.ways[try @signed_ways[place]].to }
+
 // The evacuation in which everyone follows these signs.
 pub fn follow(district: District, signs: Signs, max_steps: Int) -> Evacuation {
   crowd = Crowd.new(district, signs, max_steps)

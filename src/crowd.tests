@@ -37,3 +37,25 @@ test "the nearest exit is the one with the shortest walk, however narrow" {
   expect follow(district, signs, 13).steps() == 13
   expect follow(district, signs, each(0..13)) fails TooManySteps {}
 }
+
+test "turning a sign and back gives the same flows as starting afresh" (seed: u64) {
+  district = samples.tangle(seed, 10)
+  signs = nearest_exit_signs(district)
+  max_steps = follow(district, signs, 1000).steps() + 5  // Some turns are too slow for this.
+  before = Crowd.new(district, signs, max_steps)
+  for id, way in before.network.ways {
+    var proposed = copy signs.at
+    proposed[way.from] = Sign { passage: way.passage, to: way.to }
+    turned_signs = Signs.of(district, proposed) else continue
+
+    var crowd = copy before
+    if crowd.turn_sign(id) is some(undo) {
+      expect crowd == Crowd.new(district, turned_signs, max_steps)
+      crowd.turn_back(undo)
+    } else {
+      expect Crowd.new(district, turned_signs, max_steps) fails TooManySteps {}
+    }
+
+    expect crowd == before
+  }
+}

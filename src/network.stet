@@ -38,5 +38,17 @@ pub fn Network.of(district: District) -> Network {
   network
 }
 
+// The ways that a place's sign could point along, or nothing if it has only one. A way into a dead
+// end, such as a shop with one door, doesn't count.
+pub fn Network.real_choices(self, place: Size) -> List<Size> {
+  choices = @leaving[place].filter(id => not @is_dead_end(@ways[id]))
+  if choices.size > 1 { choices } else { [] }
+}
+
+fn Network.is_dead_end(self, way: Way) -> Bool {
+  onward = @leaving[way.to]
+  not onward.is_empty() and onward.all(id => @ways[id].to == way.from)
+}
+
 // Time and memory grow with the number of steps, so the caller of each solver says when to give up.
 pub data TooManySteps {}

@@ -1,0 +1,59 @@
+import ./plan
+import ./quickest
+import ./samples
+import ./signs { Sign }
+
+fn search(district: District) -> Signs {
+  improve(district, crowd.nearest_exit_signs(district), 1000)
+}
+
+fn steps_with(district: District, signs: Signs) -> Int {
+  crowd.follow(district, signs, 1000).steps()
+}
+
+// The least time of any signs that begin with these, found by trying every passage at every place.
+fn best_steps(district: District, chosen: [Sign?]) -> Int? {
+  place = chosen.size
+  if place == district.places.size { return steps_with(district, try Signs.of(district, chosen)) }
+
+  var options = List<Sign?>()
+  for at, passage in district.passages {
+    for to in [passage.from, passage.to] {
+      if passage.leads(place, to) { options.push(Sign { passage: at, to }) }
+    }
+  }
+
+  if district.places[place].is_exit or not district.has_way_out()[place] { options = [none] }
+  options.filter_map(option => best_steps(district, copy chosen + [option])).min()
+}
+
+// The search isn't sure to find the best, so these seeds are fixed.
+test "finds the best signs for a hundred small districts" {
+  for seed in 0..100 {
+    district = samples.tangle(u64(seed), 8)
+    expect (seed, some(steps_with(district, search(district)))) == (seed, best_steps(district, []))
+  }
+}
+
+test "its signs are between the quickest flow and the nearest-exit signs" (seed: u64) {
+  district = samples.tangle(seed, 12)
+  steps = steps_with(district, search(district))
+  expect quickest.solve(district, 1000).steps() <= steps
+  expect steps <= steps_with(district, crowd.nearest_exit_signs(district))
+}
+
+test "a crowd is sent past narrow stairs, and an empty corner gets the shortest walk" {
+  district = plan.parse("""
+    area hall people=300
+    junction corner
+    exit near
+    exit far
+    stairs narrow hall near length=5 width=1
+    stairs wide hall far length=20 width=6
+    corridor long corner hall length=90 width=3
+    corridor short corner hall length=10 width=3
+    stairs endless corner far length=200 width=1
+    """)
+
+  expect search(district).at == [Sign { passage: 1, to: 3 }, Sign { passage: 3, to: 0 }, none, none]
+}
