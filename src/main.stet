@@ -9,6 +9,7 @@ import ./network { TooManySteps }
 import ./plan
 import ./quickest
 import ./report { Approach }
+import ./sign_search
 
 // Finds the least time needed to empty an underground district, and how much fixed signs give away.
 data Options {
@@ -27,12 +28,24 @@ fn full_report(district: District, options: Options) -> Text {
   head_count = report.head_count(district, fastest)
   if fastest.reached == 0 { return head_count }
 
-  nearest = crowd.follow(district, crowd.nearest_exit_signs(district), options.max_steps)
+  nearest_signs = crowd.nearest_exit_signs(district)
+  proposed_signs = sign_search.improve(district, nearest_signs, options.max_steps)
+  nearest = crowd.follow(district, nearest_signs, options.max_steps)
+  signed = crowd.follow(district, proposed_signs, options.max_steps)
   approaches = [
     Approach { title: "Quickest possible", evacuation: fastest },
+    Approach { title: "Proposed signs", evacuation: signed },
     Approach { title: "Nearest-exit signs", evacuation: nearest },
   ]
-  [head_count, report.times(district, approaches), report.exits(district, approaches)].join("\n")
+
+  var sections: List<Text> = [
+    head_count,
+    report.times(district, approaches),
+    report.given_away(district, fastest, signed),
+    report.exits(district, approaches),
+  ]
+  if report.sign_list(district, proposed_signs) is some(section) { sections.push(section) }
+  sections.join("\n")
 }
 
 fn answer(plan_bytes: [u8], options: Options) -> Text {

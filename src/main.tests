@@ -36,15 +36,32 @@ test "reports on a small district" with scenarios {
 
         MINUTES TO THE STREET  Half   90%   All
         Quickest possible      1:10  1:35  1:40
+        Proposed signs         1:35  2:15  2:25
         Nearest-exit signs     1:55  3:10  3:30
         These leave out the people who are cut off.
 
-        PEOPLE AT EACH EXIT  Quickest possible  Nearest-exit signs
-        north                               80                 186
-        south                              106                   0
+        The proposed signs give away 0:45, or 45.0% of the quickest time.
+
+        PEOPLE AT EACH EXIT  Quickest possible  Proposed signs  Nearest-exit signs
+        north                               80               0                 186
+        south                              106             186                   0
+
+        PROPOSED SIGN AT  Take  To     For exit
+        hall              S1    south  south
 
         """,
     }
+  })
+}
+
+test "a district with one way out needs no signs, and loses nothing by them" with scenarios {
+  with_tool(() => {
+    stdout =
+      run_command("-", input: "area a people=9\nexit b\nstairs s a b length=9 width=2").stdout
+    expect stdout.contains(
+      "\nThe proposed signs give away nothing: they match the quickest time.\n"
+    )
+    expect not stdout.contains("PROPOSED SIGN AT") and not stdout.contains("leave out")
   })
 }
 

@@ -2,6 +2,7 @@
 import unicode
 import ./district { District }
 import ./evacuation { Evacuation }
+import ./signs { Signs }
 
 // One way of emptying the district, under the name that the report gives it.
 pub data Approach { title: Str, evacuation: read Evacuation }
@@ -58,6 +59,20 @@ pub fn times(district: District, approaches: [Approach]) -> Text {
   "{number_table(rows)}{note}"
 }
 
+// What the proposed signs cost against the quickest flow. Better signs than the search found may
+// exist.
+pub fn given_away(district: District, quickest: Evacuation, signed: Evacuation) -> Text {
+  require 0 < quickest.steps() <= signed.steps()
+
+  lost = signed.steps() - quickest.steps()
+  if lost == 0 {
+    return "The proposed signs give away nothing: they match the quickest time.\n"
+  }
+
+  percent = (100.0 * F64(lost) / F64(quickest.steps())).to_fixed(1)
+  "The proposed signs give away {clock(district, lost)}, or {percent}% of the quickest time.\n"
+}
+
 pub fn exits(district: District, approaches: [Approach]) -> Text {
   var rows: List<List<Text>> = [["PEOPLE AT EACH EXIT"]]
   for approach in approaches { rows[0].push(approach.title) }
@@ -69,4 +84,28 @@ pub fn exits(district: District, approaches: [Approach]) -> Text {
   }
 
   number_table(rows)
+}
+
+// A place with a single passage, such as a shop with one door, needs no sign. It's none if that's
+// so of them all.
+pub fn sign_list(district: District, signs: Signs) -> Text? {
+  var passage_counts = List.filled(district.places.size, 0)
+  for passage in district.passages {
+    passage_counts[passage.from] += 1
+    passage_counts[passage.to] += 1
+  }
+
+  var rows: List<List<Text>> = [["PROPOSED SIGN AT", "Take", "To", "For exit"]]
+  for at, place in district.places {
+    if passage_counts[at] > 1 and signs.at[at] is some(sign) {
+      rows.push([
+        place.name,
+        district.passages[sign.passage].name,
+        district.places[sign.to].name,
+        district.places[signs.destination(at)].name,
+      ])
+    }
+  }
+
+  if rows.size == 1 { none } else { unicode.format_table(rows, []) }
 }
