@@ -3,22 +3,24 @@ import cli
 import io
 import system
 import ./crowd
-import ./district { District }
+import ./district { District, Measure }
 import ./listings
 import ./network { TooManySteps }
 import ./plan
 import ./quickest
 import ./report { Approach }
 import ./sign_search
+import ./widening
 
 // Finds the least time needed to empty an underground district, and how much fixed signs give away.
 data Options {
   plan: cli.FileOrDash,       // the district's plan, or - for standard input
+  widen: Measure = 1,         // how many metres to try adding to each flight of stairs
   show: Show = :report,       // what to print; all but the report are CSV
   max_steps: Size = 100_000,  // give up on an evacuation that takes more time steps than this
 }
 
-Options is cli.Cli { plan as "PLAN", show as "--show" }
+Options is cli.Cli { plan as "PLAN", widen as "--widen METRES", show as "--show" }
 
 type Show = report | passages
 type NotUtf8 {}
@@ -38,10 +40,12 @@ fn full_report(district: District, options: Options) -> Text {
     Approach { title: "Nearest-exit signs", evacuation: nearest },
   ]
 
+  gains = widening.rank(district, fastest, options.widen)
   var sections: List<Text> = [
     head_count,
     report.times(district, approaches),
     report.given_away(district, fastest, signed),
+    report.stairs_to_widen(district, fastest, options.widen, gains),
     report.exits(district, approaches),
   ]
   if report.sign_list(district, proposed_signs) is some(section) { sections.push(section) }
@@ -70,6 +74,7 @@ fn main() -> u8 {
     return match e {
       NotUtf8(_) => complain(1, "the plan has to be saved as UTF-8")
       plan.Mistake(mistake) => complain(1, "line {mistake.line_number}: {mistake.message}")
+      widening.TooWide(wide) => complain(2, "--widen would make '{wide.stairs}' over 10000 m wide")
       TooManySteps(_) => complain(
         1,
         "emptying the district takes over {options.max_steps} steps: use a longer step, or raise --max-steps",

@@ -42,6 +42,10 @@ test "reports on a small district" with scenarios {
 
         The proposed signs give away 0:45, or 45.0% of the quickest time.
 
+        STAIRS TO WIDEN BY 1 m  Width now  Quickest time  Saves  Per person
+        N1                          1.2 m           1:25   0:15      10.5 s
+        S1                            2 m           1:30   0:10       5.9 s
+
         PEOPLE AT EACH EXIT  Quickest possible  Proposed signs  Nearest-exit signs
         north                               80               0                 186
         south                              106             186                   0
@@ -62,6 +66,28 @@ test "a district with one way out needs no signs, and loses nothing by them" wit
       "\nThe proposed signs give away nothing: they match the quickest time.\n"
     )
     expect not stdout.contains("PROPOSED SIGN AT") and not stdout.contains("leave out")
+  })
+}
+
+test "says so when widening doesn't help" with scenarios {
+  with_tool(() => {
+    expect run_command("small --widen 0.01").stdout
+      .contains("\nNo one flight of stairs would save anyone time by being 0.01 m wider.\n")
+    write_file(
+      "twins",
+      """
+        area a people=90
+        area b people=90
+        exit street
+        stairs A a street length=9 width=2
+        stairs B b street length=9 width=2
+        """,
+    )
+    expect run_command("twins").stdout
+      .contains("\nNone of these alone gets the last person out sooner.\n")
+    expect run_command("small --widen 0").exit_code == 2
+    expect run_command("small --widen 10000")
+      == refusal(2, "--widen would make 'N1' over 10000 m wide")
   })
 }
 

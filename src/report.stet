@@ -1,8 +1,9 @@
 // What the planner reads.
 import unicode
-import ./district { District }
+import ./district { District, Measure }
 import ./evacuation { Evacuation }
 import ./signs { Signs }
+import ./widening { Gain }
 
 // One way of emptying the district, under the name that the report gives it.
 pub data Approach { title: Str, evacuation: read Evacuation }
@@ -71,6 +72,41 @@ pub fn given_away(district: District, quickest: Evacuation, signed: Evacuation) 
 
   percent = (100.0 * F64(lost) / F64(quickest.steps())).to_fixed(1)
   "The proposed signs give away {clock(district, lost)}, or {percent}% of the quickest time.\n"
+}
+
+pub fn stairs_to_widen(
+  district: District,
+  quickest: Evacuation,
+  extra_width: Measure,
+  gains: [Gain],
+) -> Text {
+  extra = extra_width.text().without_trailing_zeros()
+  if gains.is_empty() {
+    return "No one flight of stairs would save anyone time by being {extra} m wider.\n"
+  }
+
+  var rows: List<List<Text>> = [
+    ["STAIRS TO WIDEN BY {extra} m", "Width now", "Quickest time", "Saves", "Per person"],
+  ]
+  for gain in gains {
+    stairs = district.passages[gain.stairs]
+    average_seconds = F64(gain.person_steps) * F64(district.step) / F64(quickest.reached)
+    rows.push([
+      stairs.name,
+      "{stairs.width.text().without_trailing_zeros()} m",
+      clock(district, quickest.steps() - gain.steps),
+      clock(district, gain.steps),
+      "{average_seconds.to_fixed(1)} s",
+    ])
+  }
+
+  note = if gains[0].steps == 0 {
+    "None of these alone gets the last person out sooner.\n"
+  } else {
+    ""
+  }
+
+  "{number_table(rows)}{note}"
 }
 
 pub fn exits(district: District, approaches: [Approach]) -> Text {

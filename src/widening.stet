@@ -1,0 +1,45 @@
+// Which stairs would help most if they were wider, found by solving the district again for each.
+import parallel
+import ./district { District, Measure, Passage, Thousandths }
+import ./evacuation { Evacuation }
+import ./quickest
+
+// What widening one flight of stairs, and nothing else, saves in the quickest flow.
+pub data Gain { stairs: Size, steps: Int, person_steps: i128 }
+
+pub data TooWide { stairs: Text }
+
+// Every open flight of stairs that would save anyone any time. They're ranked by the clearing time,
+// then by everyone's times added up, and then by their order in the plan. `now` is the quickest
+// flow.
+pub fn rank(district: District, now: Evacuation, extra_width: Measure) -> List<Gain> {
+  gains = parallel.map(ever_full_stairs(district, now), stairs => {
+    var widened = copy district.passages
+    widened[stairs].width = Measure.of(widened[stairs].width + extra_width)
+      else fail TooWide { stairs: widened[stairs].name }
+    after = quickest.solve(District { ..district, passages: widened }, now.steps()) catch _ {
+      panic("wider stairs are never slower")
+    }
+
+    Gain {
+      stairs,
+      steps: now.steps() - after.steps(),
+      person_steps: now.person_steps() - after.person_steps(),
+    }
+  })
+
+  gains.filter(gain => gain.person_steps > 0).sorted_by(gain => (-gain.steps, -gain.person_steps))
+}
+
+// Stairs that have room to spare in every step hold nobody up, so they needn't be tried.
+fn ever_full_stairs(district: District, now: Evacuation) -> List<Size> {
+  var full = Set<Size>()
+  for move in now.moves {
+    passage = district.passages[move.passage]
+    if passage.kind == :stairs and move.people == passage.capacity(district.step) {
+      full.add(move.passage)
+    }
+  }
+
+  full.keys().sorted()
+}
