@@ -64,6 +64,20 @@ pub data District { step: Seconds, places: List<Place>, passages: List<Passage> 
 
 pub fn District.people(self) -> Int { @places.sum(place => place.people) }
 
+pub data UnknownPassage { name: Text }
+
+// The district as it would be if these passages were closed too, as by a fire.
+pub fn District.with_closed(self, names: [Text]) -> District {
+  var passages = copy @passages
+  for name in names {
+    edit passage = passages.first_where(passage => passage.name == name)
+      else fail UnknownPassage { name }
+    passage.is_closed = true
+  }
+
+  District { ..self, passages }
+}
+
 // Says for each place whether any walk leads from it to an exit.
 pub fn District.has_way_out(self) -> List<Bool> {
   claim includes_every_way_out(self, result)

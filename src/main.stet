@@ -3,7 +3,7 @@ import cli
 import io
 import system
 import ./crowd
-import ./district { District, Measure }
+import ./district { District, Measure, UnknownPassage }
 import ./listings
 import ./network { TooManySteps }
 import ./plan
@@ -15,12 +15,15 @@ import ./widening
 // Finds the least time needed to empty an underground district, and how much fixed signs give away.
 data Options {
   plan: cli.FileOrDash,       // the district's plan, or - for standard input
+  close: List<Text>,          // treat this passage as closed; may be repeated
   widen: Measure = 1,         // how many metres to try adding to each flight of stairs
   show: Show = :report,       // what to print; all but the report are CSV
   max_steps: Size = 100_000,  // give up on an evacuation that takes more time steps than this
 }
 
-Options is cli.Cli { plan as "PLAN", widen as "--widen METRES", show as "--show" }
+Options is cli.Cli {
+  plan as "PLAN", close as "--close NAME", widen as "--widen METRES", show as "--show"
+}
 
 type Show = report | passages
 type NotUtf8 {}
@@ -53,7 +56,7 @@ fn full_report(district: District, options: Options) -> Text {
 }
 
 fn answer(plan_bytes: [u8], options: Options) -> Text {
-  district = plan.parse(plan_bytes.utf8() else fail NotUtf8 {})
+  district = plan.parse(plan_bytes.utf8() else fail NotUtf8 {}).with_closed(options.close)
   match options.show {
     :report => full_report(district, options)
     :passages => listings.passages(district)
@@ -74,6 +77,7 @@ fn main() -> u8 {
     return match e {
       NotUtf8(_) => complain(1, "the plan has to be saved as UTF-8")
       plan.Mistake(mistake) => complain(1, "line {mistake.line_number}: {mistake.message}")
+      UnknownPassage(passage) => complain(2, "--close: no passage is named '{passage.name}'")
       widening.TooWide(wide) => complain(2, "--widen would make '{wide.stairs}' over 10000 m wide")
       TooManySteps(_) => complain(
         1,

@@ -91,6 +91,15 @@ test "says so when widening doesn't help" with scenarios {
   })
 }
 
+test "closes passages for one run" with scenarios {
+  with_tool(() => {
+    expect run_command("small --close S1").stdout
+      .contains("Quickest possible      1:55  3:10  3:30\n")
+    expect run_command("small --close S1 --close N1").stdout.contains("Cut off             190\n")
+    expect run_command("small --close hall") == refusal(2, "--close: no passage is named 'hall'")
+  })
+}
+
 test "gives no times if nobody can leave" with scenarios {
   with_tool(() => {
     expect run_command("-", input: "area a people=1200") == CommandResult {
