@@ -1,6 +1,7 @@
 // The detail behind the report, as CSV.
 import csv
 import ./district { District }
+import ./evacuation { Evacuation }
 
 pub fn passages(district: District) -> Text {
   var writer = csv.Writer.for_people(',', line_ending: :lf)
@@ -14,6 +15,25 @@ pub fn passages(district: District) -> Text {
       if passage.is_closed { "closed" } else if passage.is_one_way { "one-way" } else { "two-way" },
       "{if passage.is_closed { 0 } else { passage.capacity(district.step) }}",
       "{passage.travel_steps(district.step)}",
+    ])
+  }
+
+  writer.take_text()
+}
+
+// Who enters which passage when. Here steps count from 1, so that the last arrival is in the step
+// that ends at the clearing time.
+pub fn moves(district: District, evacuation: Evacuation) -> Text {
+  var writer = csv.Writer.for_people(',', line_ending: :lf)
+  writer.write_row(["step", "passage", "from", "to", "people", "arrival_step"])
+  for move in evacuation.moves {
+    writer.write_row([
+      "{move.step + 1}",
+      district.passages[move.passage].name,
+      district.places[move.from].name,
+      district.places[move.to].name,
+      "{move.people}",
+      "{move.arrival_step(district) + 1}",
     ])
   }
 

@@ -25,7 +25,7 @@ Options is cli.Cli {
   plan as "PLAN", close as "--close NAME", widen as "--widen METRES", show as "--show"
 }
 
-type Show = report | passages
+type Show = report | passages | quickest | signed
 type NotUtf8 {}
 
 fn full_report(district: District, options: Options) -> Text {
@@ -60,6 +60,11 @@ fn answer(plan_bytes: [u8], options: Options) -> Text {
   match options.show {
     :report => full_report(district, options)
     :passages => listings.passages(district)
+    :quickest => listings.moves(district, quickest.solve(district, options.max_steps))
+    :signed => {
+      signs = sign_search.improve(district, crowd.nearest_exit_signs(district), options.max_steps)
+      listings.moves(district, crowd.follow(district, signs, options.max_steps))
+    }
   }
 }
 

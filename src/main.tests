@@ -140,6 +140,26 @@ test "lists the capacities that it derives" with scenarios {
   })
 }
 
+test "lists the moves of the quickest flow and of the signed one" with scenarios {
+  with_tool(() => {
+    write_file(
+      "two",
+      """
+        area hall people=14
+        exit a
+        exit b
+        stairs A hall a length=2 width=2
+        stairs B hall b length=2 width=1.2
+        """,
+    )
+    header = "step,passage,from,to,people,arrival_step\n"
+    expect run_command("two --show quickest")
+      == CommandResult { stdout: "{header}1,A,hall,a,9,2\n1,B,hall,b,5,2\n" }
+    expect run_command("two --show signed")
+      == CommandResult { stdout: "{header}1,A,hall,a,9,2\n2,A,hall,a,5,3\n" }
+  })
+}
+
 test "says what's wrong with a plan" with scenarios {
   with_tool(() => {
     expect run_command("-", input: "\narea a") == refusal(1, "line 2: this area line needs people=")
