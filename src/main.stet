@@ -15,7 +15,7 @@ import ./widening
 // Finds the least time needed to empty an underground district, and how much fixed signs give away.
 data Options {
   plan: cli.FileOrDash,       // the district's plan, or - for standard input
-  close: List<Text>,          // treat this passage as closed; may be repeated
+  close: List<Text>,          // treat this passage as closed
   widen: Measure = 1,         // how many metres to try adding to each flight of stairs
   show: Show = :report,       // what to print; all but the report are CSV
   max_steps: Size = 100_000,  // give up on an evacuation that takes more time steps than this
