@@ -1,6 +1,9 @@
 // Evidence that no schedule is quicker, which can be checked without trusting the solver.
 import ./district { District, Passage }
-import ./evacuation { Evacuation, Move, keeps_to_capacities, load }
+import ./evacuation { Evacuation, Move }
+import ./walkable {
+  arrival, can_be_walked, change, is_allowed, keeps_to_capacities, load, out_within, present,
+}
 
 part cut_proof
 
@@ -69,43 +72,4 @@ fn Cut.crossing_steps(self, district: District, passage: Passage, from: Size, to
 
   if not passage.leads(from, to) { return 0 }
   max(@beyond_until[to] - passage.travel_steps(district.step) - @beyond_until[from], 0)
-}
-
-// Any moves at all, in any order, that use open passages in a direction that they allow, keep to
-// their capacities, and never take more people from a place than are there.
-pub spec fn can_be_walked(district: District, moves: [Move]) -> Bool {
-  (every move in moves { is_allowed(district, move) })
-    and keeps_to_capacities(district, moves)
-    and every place in 0..district.places.size {
-      every steps: Int { present(district, moves, place, steps) >= 0 }
-    }
-}
-
-pub spec fn is_allowed(district: District, move: Move) -> Bool {
-  move.passage < district.passages.size
-    and district.passages[move.passage].leads(move.from, move.to)
-}
-
-// How many people are in a place once this many steps have ended.
-pub spec fn present(district: District, moves: [Move], place: Int, steps: Int) -> Int {
-  if not 0 <= place < district.places.size { return 0 }
-  district.places[place].people + moves.sum(move => change(district, move, place, steps))
-}
-
-// What a move has added to a place by then, or taken from it.
-pub spec fn change(district: District, move: Move, place: Int, steps: Int) -> Int {
-  (if move.to == place and arrival(district, move) < steps { move.people } else { 0 })
-    - (if move.from == place and move.step < steps { move.people } else { 0 })
-}
-
-pub spec fn arrival(district: District, move: Move) -> Int {
-  if move.passage >= district.passages.size { return move.step }
-  move.step + district.passages[move.passage].travel_steps(district.step)
-}
-
-// How many are at the exits among the first `size` places, once this many steps have ended.
-pub spec fn out_within(district: District, moves: [Move], steps: Int, size: Int) -> Int {
-  if not 0 < size <= district.places.size { return 0 }
-  out_within(district, moves, steps, size - 1)
-    + if district.places[size - 1].is_exit { present(district, moves, size - 1, steps) } else { 0 }
 }

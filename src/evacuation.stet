@@ -1,6 +1,10 @@
 // The audit. A solver only proposes moves, and every count and time that's printed comes from an
 // Evacuation, which can only be made by checking those moves against the district.
 import ./district { District }
+import ./walkable {
+  arrival, at_exits, can_be_walked, change, gain, is_allowed, keeps_to_capacities, load, out_within,
+  present,
+}
 
 // Some people enter a passage during a step. They come out of it its travel time later, and can go
 // on in the step in which they do. Steps are numbered from 0.
@@ -14,34 +18,6 @@ pub type Evacuation {
   pub readonly reached: Int,
   pub readonly cut_off: Int,
   pub readonly arrivals: List<Int>,  // how many reach the street in each step, up to the last one
-}
-
-// How many people enter a passage in a step, from both ends together.
-pub spec fn load(moves: [Move], step: Int, passage: Int) -> Int {
-  moves.sum(move => if move.step == step and move.passage == passage { move.people } else { 0 })
-}
-
-pub spec fn keeps_to_capacities(district: District, moves: [Move]) -> Bool {
-  every step: Int {
-    every at, passage in district.passages {
-      load(moves, step, at) <= if passage.is_closed { 0 } else { passage.capacity(district.step) }
-    }
-  }
-}
-
-// How many more people come to a place than leave it.
-pub spec fn gain(moves: [Move], place: Int) -> Int {
-  moves.sum(
-    move => (if move.to == place { move.people } else { 0 })
-      - (if move.from == place { move.people } else { 0 })
-  )
-}
-
-// The total of the counts at the exits among the first `size` places.
-pub spec fn at_exits(district: District, counts: [Int], size: Int) -> Int {
-  if not 0 < size <= min(counts.size, district.places.size) { return 0 }
-  at_exits(district, counts, size - 1)
-    + if district.places[size - 1].is_exit { counts[size - 1] } else { 0 }
 }
 
 // The moves have to be in order of step and then of passage, with at most one for each such pair.
@@ -63,6 +39,11 @@ pub fn audit(district: District, moves: [Move]) -> Evacuation {
     every at, place in district.places {
       0 <= result.final_counts[at] == place.people + gain(moves, at)
     }
+  }
+
+  // Everyone who reaches an exit has done so by the clearing time.
+  claim if succeeds {
+    out_within(district, moves, result.arrivals.size, district.places.size) == result.reached
   }
 
   // Nobody who has a way out is left underground.
@@ -90,14 +71,47 @@ pub fn audit(district: District, moves: [Move]) -> Evacuation {
     }
   }
 
-  Evacuation { moves, final_counts, reached, cut_off, arrivals: street_arrivals(district, moves) }
+  arrivals = street_arrivals(district, moves)
+  proof all_are_out_by(district, moves, final_counts, arrivals.size, district.places.size)
+  Evacuation { moves, final_counts, reached, cut_off, arrivals }
+}
+
+proof fn all_are_out_by(district: District, moves: [Move], counts: [Int], steps: Int, size: Int) {
+  require counts.size == district.places.size, 0 <= size <= counts.size
+  require every at, place in district.places { counts[at] == place.people + gain(moves, at) }
+  require every move in moves { not is_exit(district, move.from) }
+  require every move in moves {
+    if move.people > 0 and is_exit(district, move.to) { arrival(district, move) < steps }
+  }
+
+  claim out_within(district, moves, steps, size) == at_exits(district, counts, size)
+
+  if size > 0 {
+    all_are_out_by(district, moves, counts, steps, size - 1)
+    prove if is_exit(district, size - 1) {
+      moves.sum(move => change(district, move, size - 1, steps)) == gain(moves, size - 1)
+    }
+  }
+}
+
+spec fn is_exit(district: District, place: Int) -> Bool {
+  0 <= place < district.places.size and district.places[place].is_exit
 }
 
 fn check_passages(district: District, moves: [Move]) {
   claim if succeeds { keeps_to_capacities(district, moves) }
+  claim if succeeds {
+    every move in moves {
+      is_allowed(district, move) and not is_exit(district, move.from)
+    }
+  }
 
   var last_step = -1, last_passage = -1
   for done, move in moves {
+    invariant every earlier in moves[..done] {
+      is_allowed(district, earlier) and not is_exit(district, earlier.from)
+    }
+
     invariant keeps_to_capacities(district, moves[..done])
     invariant every step: Int {
       every passage: Int {
@@ -122,20 +136,81 @@ pub fn Move.arrival_step(self, district: District) -> Int {
   @step + district.passages[@passage].travel_steps(district.step)
 }
 
-// Walks through the moves, to see that whoever leaves a place is there by then.
+// Checks that whoever leaves a place is there by then.
 fn check_timing(district: District, moves: [Move]) {
-  var present = district.places.map(place => Int(place.people))
-  var walking = Heap<(Int, Int, Int)>()  // the step of arrival, the place, and how many people
-  for move in moves {
-    while walking.peek() is some((step, place, people)) and step <= move.step {
-      present[place] += people
-      walking.pop((a, b) => a.0 < b.0)
+  claim if succeeds {
+    every place in 0..district.places.size {
+      every steps: Int { present(district, moves, place, steps) >= 0 }
+    }
+  }
+
+  for place, changes in changes_by_step(district, moves) {
+    invariant every earlier in 0..place {
+      every steps: Int { present(district, moves, earlier, steps) >= 0 }
     }
 
-    if present[move.from] < move.people { fail Violation.left_before_arriving }
-    present[move.from] -= move.people
-    walking.push((move.arrival_step(district), move.to, move.people), (a, b) => a.0 < b.0)
+    check_running_count(district.places[place].people, changes)
+    prove every steps: Int {
+      present(district, moves, place, steps)
+        == district.places[place].people + total_before(changes, steps)
+    }
   }
+}
+
+spec fn total_before(changes: [Int], steps: Int) -> Int {
+  changes[..min(max(steps, 0), changes.size)].sum()
+}
+
+fn check_running_count(at_first: Size, changes: [Int]) {
+  claim if succeeds {
+    every steps: Int { at_first + total_before(changes, steps) >= 0 }
+  }
+
+  var count = Int(at_first)
+  for step, difference in changes {
+    invariant count == at_first + changes[..step].sum()
+    invariant every steps in 0..=step { at_first + changes[..steps].sum() >= 0 }
+
+    count += difference
+    if count < 0 { fail Violation.left_before_arriving }
+  }
+}
+
+// For each place and step, how many more people arrive than leave.
+fn changes_by_step(district: District, moves: [Move]) -> List<List<Int>> {
+  claim result.size == district.places.size
+  claim every place in 0..result.size {
+    every steps: Int {
+      total_before(result[place], steps) == moves.sum(move => change(district, move, place, steps))
+    }
+  }
+
+  var changes = List.filled(district.places.size, List<Int>())
+  for done, move in moves {
+    invariant changes.size == district.places.size
+    invariant every place in 0..changes.size {
+      every steps: Int {
+        total_before(changes[place], steps)
+          == moves[..done].sum(earlier => change(district, earlier, place, steps))
+      }
+    }
+
+    add_at(edit changes[move.from], move.step, -move.people)
+    add_at(edit changes[move.to], move.arrival_step(district), move.people)
+  }
+
+  changes
+}
+
+fn add_at(edit totals: List<Int>, step: Size, amount: Int) {
+  claim totals.size == max((old totals).size, step + 1)
+  claim every steps: Int {
+    total_before(totals, steps)
+      == total_before(old totals, steps) + if step < steps { amount } else { 0 }
+  }
+
+  totals.grow_to(step + 1, 0)
+  totals[step] += amount
 }
 
 fn counts_after(district: District, moves: [Move]) -> List<Int> {
@@ -153,12 +228,14 @@ fn counts_after(district: District, moves: [Move]) -> List<Int> {
 }
 
 fn street_arrivals(district: District, moves: [Move]) -> List<Int> {
+  claim every move in moves {
+    if move.people > 0 and is_exit(district, move.to) { arrival(district, move) < result.size }
+  }
+
   var arrivals = List<Int>()
   for move in moves {
     if move.people == 0 or not district.places[move.to].is_exit { continue }
-    step = move.arrival_step(district)
-    arrivals.grow_to(step + 1, 0)
-    arrivals[step] += move.people
+    add_at(edit arrivals, move.arrival_step(district), move.people)
   }
 
   arrivals

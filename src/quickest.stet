@@ -7,6 +7,7 @@ import ./cut { Cut }
 import ./district { District }
 import ./evacuation { Evacuation, Move, audit }
 import ./network { Network, TooManySteps }
+import ./walkable { can_be_walked, out_within }
 
 // How strongly a search heads for the people who have no route yet. Any value gives the same times.
 // This one is some 30 times as fast as 0, which is breadth-first, on a large grid of corridors.
@@ -202,6 +203,19 @@ fn Schedule.moves(self) -> List<Move> {
 }
 
 pub fn solve(district: District, max_steps: Int) -> Evacuation {
+  // The answer can be walked in its time, and nothing that can be walked gets as many out a step
+  // sooner. These hold because the answer is checked at the end, and not by a proof of the search.
+  claim if succeeds { can_be_walked(district, result.moves) }
+  claim if succeeds {
+    out_within(district, result.moves, result.steps(), district.places.size) == result.reached
+  }
+
+  claim every moves: [Move] {
+    if succeeds and result.steps() > 0 and can_be_walked(district, moves) {
+      out_within(district, moves, result.steps() - 1, district.places.size) < result.reached
+    }
+  }
+
   var schedule = Schedule {
     network: Network.of(district),
     place_count: district.places.size,
