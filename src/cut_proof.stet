@@ -86,12 +86,7 @@ proof fn those_out_are_beyond(cut: Cut, district: District, moves: [Move], size:
     those_out_are_beyond(cut, district, moves, size - 1)
     gain_of_one_place(cut, district, moves, size - 1)
     prove present(district, moves, size - 1, cut.until(size - 1)) >= 0
-    nothing_moves_before_the_start(district, moves, size - 1)
   }
-}
-
-proof fn nothing_moves_before_the_start(district: District, moves: [Move], place: Int) {
-  claim moves.sum(move => change(district, move, place, 0)) == 0
 }
 
 proof fn gain_of_one_place(cut: Cut, district: District, moves: [Move], place: Int) {

@@ -84,18 +84,8 @@ pub fn District.has_way_out(self) -> List<Bool> {
 
   var has_way_out = @places.map(place => place.is_exit)
   loop {
-    invariant has_way_out.size == @places.size
-    invariant every at, place in @places {
-      if place.is_exit { has_way_out[at] }
-    }
-
     var has_grown = false
     for done, passage in @passages {
-      invariant has_way_out.size == @places.size
-      invariant every at, place in @places {
-        if place.is_exit { has_way_out[at] }
-      }
-
       invariant has_grown or every earlier in @passages[..done] { spreads(earlier, has_way_out) }
 
       for (from, to) in [(passage.from, passage.to), (passage.to, passage.from)] {

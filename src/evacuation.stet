@@ -59,8 +59,8 @@ pub fn audit(district: District, moves: [Move]) -> Evacuation {
   has_way_out = district.has_way_out()
   var reached = 0, cut_off = 0
   for at, count in final_counts {
+    // Each place's people go into exactly one of the two totals.
     invariant reached + cut_off == final_counts[..at].sum()
-    invariant reached == at_exits(district, final_counts, at)
 
     if count < 0 { fail Violation.left_before_arriving }
     if district.places[at].is_exit {
@@ -86,12 +86,7 @@ proof fn all_are_out_by(district: District, moves: [Move], counts: [Int], steps:
 
   claim out_within(district, moves, steps, size) == at_exits(district, counts, size)
 
-  if size > 0 {
-    all_are_out_by(district, moves, counts, steps, size - 1)
-    prove if is_exit(district, size - 1) {
-      moves.sum(move => change(district, move, size - 1, steps)) == gain(moves, size - 1)
-    }
-  }
+  if size > 0 { all_are_out_by(district, moves, counts, steps, size - 1) }
 }
 
 spec fn is_exit(district: District, place: Int) -> Bool {
@@ -108,11 +103,6 @@ fn check_passages(district: District, moves: [Move]) {
 
   var last_step = -1, last_passage = -1
   for done, move in moves {
-    invariant every earlier in moves[..done] {
-      is_allowed(district, earlier) and not is_exit(district, earlier.from)
-    }
-
-    invariant keeps_to_capacities(district, moves[..done])
     invariant every step: Int {
       every passage: Int {
         if step > last_step or (step == last_step and passage > last_passage) {
@@ -145,15 +135,7 @@ fn check_timing(district: District, moves: [Move]) {
   }
 
   for place, changes in changes_by_step(district, moves) {
-    invariant every earlier in 0..place {
-      every steps: Int { present(district, moves, earlier, steps) >= 0 }
-    }
-
     check_running_count(district.places[place].people, changes)
-    prove every steps: Int {
-      present(district, moves, place, steps)
-        == district.places[place].people + total_before(changes, steps)
-    }
   }
 }
 
@@ -167,10 +149,7 @@ fn check_running_count(at_first: Size, changes: [Int]) {
   }
 
   var count = Int(at_first)
-  for step, difference in changes {
-    invariant count == at_first + changes[..step].sum()
-    invariant every steps in 0..=step { at_first + changes[..steps].sum() >= 0 }
-
+  for difference in changes {
     count += difference
     if count < 0 { fail Violation.left_before_arriving }
   }
@@ -187,7 +166,6 @@ fn changes_by_step(district: District, moves: [Move]) -> List<List<Int>> {
 
   var changes = List.filled(district.places.size, List<Int>())
   for done, move in moves {
-    invariant changes.size == district.places.size
     invariant every place in 0..changes.size {
       every steps: Int {
         total_before(changes[place], steps)

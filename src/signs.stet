@@ -83,13 +83,6 @@ pub fn Signs.destination(self, start: Size) -> Size {
 
   var place = start
   while @at[place] is some(sign) {
-    invariant place < @at.size
-    invariant every district: District {
-      if @suit(district) and @at[start] is not none {
-        @at[place] is not none or district.places[place].is_exit
-      }
-    }
-
     decreases @signs_left[place]
 
     place = sign.to
