@@ -46,10 +46,11 @@ pub fn audit(district: District, moves: [Move]) -> Evacuation {
     out_within(district, moves, result.arrivals.size, district.places.size) == result.reached
   }
 
-  // Nobody who has a way out is left underground.
+  // Those who are left underground are just those who began with no way out.
   claim if succeeds {
     every at, place in district.places {
-      place.is_exit or result.final_counts[at] == 0 or not district.has_way_out()[at]
+      place.is_exit
+        or result.final_counts[at] == if district.has_way_out()[at] { 0 } else { place.people }
     }
   }
 
@@ -66,7 +67,8 @@ pub fn audit(district: District, moves: [Move]) -> Evacuation {
     if district.places[at].is_exit {
       reached += count
     } else {
-      if count > 0 and has_way_out[at] { fail Violation.left_behind }
+      never_had_way_out = if has_way_out[at] { 0 } else { district.places[at].people }
+      if count != never_had_way_out { fail Violation.left_behind }
       cut_off += count
     }
   }

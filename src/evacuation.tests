@@ -52,3 +52,16 @@ test "refuses to leave anyone behind who has a way out" {
   expect audit(sample(), [door(0, 3), door(1, 2), up(2, 4)]) fails :left_behind
   expect audit(sample(), []) fails :left_behind
 }
+
+test "refuses to lead people into a trap and then call them cut off" {
+  district = plan.parse("""
+    area shop people=5
+    junction pit
+    exit street
+    corridor chute shop pit length=1 width=2 one-way
+    stairs up shop street length=1 width=2
+    """)
+  expect audit(district, [
+    Move { step: 0, passage: 0, from: 0, to: 1, people: 5 },
+  ]) fails :left_behind
+}
