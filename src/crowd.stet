@@ -46,7 +46,7 @@ fn Crowd.flow_at(self, place: Size) -> List<Int> {
     way = @network.ways[id]
     incoming = @flows[way.from]
     if @signed_ways[way.from] != id or incoming.is_empty() { continue }
-    if incoming.size + way.travel_steps > @max_steps { fail TooManySteps {} }
+    if incoming.size + way.travel_steps > @max_steps { fail TooManySteps.for_these_signs }
     flow.grow_to(incoming.size + way.travel_steps, 0)
     edit arriving = flow[way.travel_steps..way.travel_steps + incoming.size]
     for step, people in incoming { arriving[step] += people }
@@ -60,7 +60,7 @@ fn Crowd.flow_at(self, place: Size) -> List<Int> {
     queue -= people
   }
 
-  if flow.size + queue.ceil_div(capacity) > @max_steps { fail TooManySteps {} }
+  if flow.size + queue.ceil_div(capacity) > @max_steps { fail TooManySteps.for_these_signs }
   flow.grow_by(queue / capacity, capacity)
   if queue % capacity > 0 { flow.push(queue % capacity) }
   flow

@@ -35,7 +35,7 @@ test "the nearest exit is the one with the shortest walk, however narrow" {
   signs = nearest_exit_signs(district)
   expect signs.destination(0) == 3
   expect follow(district, signs, 13).steps() == 13
-  expect follow(district, signs, each(0..13)) fails TooManySteps {}
+  expect follow(district, signs, each(0..13)) fails :for_these_signs
 }
 
 test "turning a sign and back gives the same flows as starting afresh" (seed: u64) {
@@ -53,7 +53,7 @@ test "turning a sign and back gives the same flows as starting afresh" (seed: u6
       expect crowd == Crowd.new(district, turned_signs, max_steps)
       crowd.turn_back(undo)
     } else {
-      expect Crowd.new(district, turned_signs, max_steps) fails TooManySteps {}
+      expect Crowd.new(district, turned_signs, max_steps) fails :for_these_signs
     }
 
     expect crowd == before

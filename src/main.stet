@@ -68,6 +68,16 @@ fn answer(plan_bytes: [u8], options: Options) -> Text {
   }
 }
 
+fn too_many_steps(cause: TooManySteps, max_steps: Int) -> Text {
+  what = match cause {
+    :for_any_flow => "emptying the district"
+    // The search's signs are never slower.
+    :for_these_signs => "following signs to the nearest exit"
+  }
+
+  "{what} takes over {max_steps} steps: use a longer step, or raise --max-steps"
+}
+
 fn complain(exit_code: u8, message: Str) -> u8 {
   io.report(exit_code, "upstreet: {system.unquoted_line(message)}")
 }
@@ -84,10 +94,7 @@ fn main() -> u8 {
       plan.Mistake(mistake) => complain(1, "line {mistake.line_number}: {mistake.message}")
       UnknownPassage(passage) => complain(2, "--close: no passage is named '{passage.name}'")
       widening.TooWide(wide) => complain(2, "--widen would make '{wide.stairs}' over 10000 m wide")
-      TooManySteps(_) => complain(
-        1,
-        "emptying the district takes over {options.max_steps} steps: use a longer step, or raise --max-steps",
-      )
+      TooManySteps(cause) => complain(1, too_many_steps(cause, options.max_steps))
     }
   }
 

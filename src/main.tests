@@ -118,6 +118,11 @@ test "gives no times if nobody can leave" with scenarios {
 
 test "gives up after the steps that it's allowed" with scenarios {
   with_tool(() => {
+    expect run_command("small --max-steps 42").exit_code == 0
+    expect run_command("small --max-steps 41") == refusal(
+      1,
+      "following signs to the nearest exit takes over 41 steps: use a longer step, or raise --max-steps",
+    )
     expect run_command("small --max-steps 19") == refusal(
       1,
       "emptying the district takes over 19 steps: use a longer step, or raise --max-steps",

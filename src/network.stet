@@ -51,4 +51,4 @@ fn Network.is_dead_end(self, way: Way) -> Bool {
 }
 
 // Time and memory grow with the number of steps, so the caller of each solver says when to give up.
-pub data TooManySteps {}
+pub type TooManySteps = for_any_flow | for_these_signs

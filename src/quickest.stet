@@ -231,7 +231,7 @@ pub fn solve(district: District, max_steps: Int) -> Evacuation {
   // shows that the last was needed.
   var cut = Cut { deadline: 0, beyond_until: [] }
   while underground > 0 {
-    if schedule.steps >= max_steps { fail TooManySteps {} }
+    if schedule.steps >= max_steps { fail TooManySteps.for_any_flow }
     cut = Cut { deadline: schedule.steps, beyond_until: schedule.spent_until }
     schedule.add_step(district)
     for at, place in district.places {

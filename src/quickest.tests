@@ -67,7 +67,7 @@ test "a crowd splits between quick stairs and wide ones" {
 
   // After n steps, n - 1 have come up the quick stairs, and 2 × (n - 4) up the slow ones.
   expect solve(district, 10).arrivals == [0, 1, 1, 1, 3, 3, 3, 3, 3, 2]
-  expect solve(district, 9) fails TooManySteps {}
+  expect solve(district, 9) fails :for_any_flow
 }
 
 test "it takes no time if nobody can leave" {
