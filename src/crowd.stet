@@ -5,6 +5,7 @@ import ./district { District }
 import ./evacuation { Evacuation, Move, audit }
 import ./network { Network, TooManySteps }
 import ./signs { Sign, Signs }
+import ./walkable { can_be_walked, out_within }
 
 pub type Crowd {
   pub readonly network: Network,
@@ -108,18 +109,28 @@ fn Crowd.update_from(edit self, start: Size, edit undo: Undo) {
 
 pub fn Crowd.next_place(self, place: Size) -> Size? { @network.ways[try @signed_ways[place]].to }
 
-// The evacuation in which everyone follows these signs.
-pub fn follow(district: District, signs: Signs, max_steps: Int) -> Evacuation {
-  crowd = Crowd.new(district, signs, max_steps)
+fn Crowd.moves(self) -> List<Move> {
   var moves = List<Move>()
-  for place, signed_way in crowd.signed_ways {
-    way = crowd.network.ways[signed_way else continue]
-    for step, people in crowd.flows[place] {
+  for place, signed_way in @signed_ways {
+    way = @network.ways[signed_way else continue]
+    for step, people in @flows[place] {
       if people > 0 { moves.push(way.move(step, people)) }
     }
   }
 
   moves.sort_by(move => (move.step, move.passage))
+  moves
+}
+
+// The evacuation in which everyone follows these signs.
+pub fn follow(district: District, signs: Signs, max_steps: Int) -> Evacuation {
+  // These hold because the answer is audited at the end.
+  claim if succeeds { can_be_walked(district, result.moves) }
+  claim if succeeds {
+    out_within(district, result.moves, result.steps(), district.places.size) == result.reached
+  }
+
+  moves = Crowd.new(district, signs, max_steps).moves()
   audit(district, moves) catch e { panic("the signed flow failed its audit: {e}") }
 }
 

@@ -52,6 +52,10 @@ pub fn Passage.travel_steps(self, step: Seconds) -> Size {
 
 pub fn Passage.leads(self, from: Int, to: Int) -> Bool {
   claim if @is_closed { not result }
+  claim if result and @is_one_way { from == @from and to == @to }
+  claim if result {
+    (from == @from and to == @to) or (from == @to and to == @from)
+  }
 
   is_forward = from == @from and to == @to
   is_backward = from == @to and to == @from

@@ -5,6 +5,8 @@ import ./evacuation { Move }
 // Any moves at all, in any order, that use open passages in a direction that they allow, keep to
 // their capacities, and never take more people from a place than are there.
 pub spec fn can_be_walked(district: District, moves: [Move]) -> Bool {
+  opaque
+
   (every move in moves { is_allowed(district, move) })
     and keeps_to_capacities(district, moves)
     and every place in 0..district.places.size {
