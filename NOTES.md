@@ -12,3 +12,16 @@
 4. Following the proposed signs never leads in a circle, and ends at an exit.
 5. The quickest time can really be walked, and nothing is quicker.
 6. Rounding never makes a passage look wider or shorter than it is.
+
+## Other rules
+- Measures run from 0.001 to 10,000 with at most three decimals, a step is 1 to 10,000 whole seconds, and an area holds at most a billion people. These ranges only keep the arithmetic exact.
+- Places and passages have separate names, so an exit and its stairs may share one. A passage can't join a place to itself.
+- An exit is the street. It holds any number, and nobody goes back down from it.
+- An area with several passages gets a sign, as a junction does. The report leaves out the sign at a place with only one passage.
+- People who are cut off don't change the exit code. If nobody can get out, the report has only the head count.
+- Stairs have one speed, up or down. Give a flight that's walked downward its own `speed=`.
+- In the quickest flow nobody meets anyone head on. Several flows may be equally quick, so its counts at each exit are one answer among them.
+- Among signs with the same clearing time, the search prefers the least total time, and then shorter walks. It never proposes slower signs than those to the nearest exit.
+- Each flight of stairs is widened alone. They're ranked by the clearing time saved, then by the average time saved, and then by their order in the plan. Those that save nobody any time aren't listed.
+- `--max-steps` also applies to the nearest-exit signs, from which the search starts.
+- In the CSV listings, steps count from 1.
