@@ -72,14 +72,35 @@ pub data UnknownPassage { name: Text }
 
 // The district as it would be if these passages were closed too, as by a fire.
 pub fn District.with_closed(self, names: [Text]) -> District {
-  var passages = copy @passages
-  for name in names {
-    edit passage = passages.first_where(passage => passage.name == name)
-      else fail UnknownPassage { name }
-    passage.is_closed = true
+  claim succeeds == every name in names {
+    any passage in @passages { passage.name == name }
   }
 
+  claim if succeeds {
+    result.is_copy_of(self) and every at, passage in @passages {
+      result.passages[at].is_closed == (passage.is_closed or names.has(passage.name))
+    }
+  }
+
+  for name in names {
+    if not @passages.any(passage => passage.name == name) { fail UnknownPassage { name } }
+  }
+
+  passages = @passages.map(passage => {
+    Passage { ..passage, is_closed: passage.is_closed or names.has(passage.name) }
+  })
+
   District { ..self, passages }
+}
+
+// Whether the two are the same in everything but which passages are closed.
+pub spec fn District.is_copy_of(self, other: District) -> Bool {
+  @step == other.step
+    and @places == other.places
+    and @passages.size == other.passages.size
+    and every at, passage in other.passages {
+      @passages[at] == Passage { ..passage, is_closed: @passages[at].is_closed }
+    }
 }
 
 // Says for each place whether any walk leads from it to an exit.

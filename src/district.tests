@@ -39,3 +39,15 @@ test "closed passages and the wrong end of one-way passages are no way out" {
 
   expect district.has_way_out() == [true, true, true, false, false, false]
 }
+
+test "closes every passage that's named, and leaves the rest as they were" {
+  (a, b) = (Passage { ..corridor(0, 1), name: "a" }, Passage { ..corridor(1, 0), name: "b" })
+  shut = Passage { ..corridor(0, 1), name: "shut", is_closed: true }
+  places: List<Place> = [Place { name: "shop" }, Place { name: "street", is_exit: true }]
+  district = District { step: 5, places, passages: [a, b, shut, a] }
+  closed_a = Passage { ..a, is_closed: true }
+
+  expect district.with_closed([]) == district and district.with_closed(["shut"]) == district
+  expect district.with_closed(["a", "a"]).passages == [closed_a, b, shut, closed_a]
+  expect district.with_closed(["a", "shop"]) fails UnknownPassage { name: "shop" }
+}

@@ -10,6 +10,7 @@ import ./plan
 import ./quickest
 import ./report { Approach }
 import ./sign_search
+import ./walkable { stays_out_of }
 import ./widening
 
 // Finds the least time needed to empty an underground district, and how much fixed signs give away.
@@ -56,6 +57,17 @@ fn full_report(district: District, options: Options) -> Text {
 }
 
 fn answer(plan_bytes: [u8], options: Options) -> Text {
+  // Nobody enters a passage that --close names, in any flow that's listed or timed.
+  claim before listings.moves(district, evacuation) {
+    stays_out_of(district, evacuation.moves, options.close)
+  }
+
+  claim before report.times(district, approaches) {
+    every approach in approaches {
+      stays_out_of(district, approach.evacuation.moves, options.close)
+    }
+  }
+
   district = plan.parse(plan_bytes.utf8() else fail NotUtf8 {}).with_closed(options.close)
   match options.show {
     :report => full_report(district, options)

@@ -96,6 +96,11 @@ test "closes passages for one run" with scenarios {
     expect run_command("small --close S1").stdout
       .contains("Quickest possible      1:55  3:10  3:30\n")
     expect run_command("small --close S1 --close N1").stdout.contains("Cut off             190\n")
+    for flow in ["quickest", "signed"] {
+      moves = run_command("small --close S1 --show {flow}").stdout
+      expect moves.contains(",N1,") and not moves.contains(",S1,")
+    }
+
     expect run_command("small --close hall") == refusal(2, "--close: no passage is named 'hall'")
   })
 }

@@ -70,3 +70,10 @@ pub spec fn at_exits(district: District, counts: [Int], size: Int) -> Int {
   at_exits(district, counts, size - 1)
     + if district.places[size - 1].is_exit { counts[size - 1] } else { 0 }
 }
+
+// Whether no move enters a passage that has one of these names.
+pub spec fn stays_out_of(district: District, moves: [Move], names: [Text]) -> Bool {
+  every move in moves {
+    move.passage < district.passages.size and not names.has(district.passages[move.passage].name)
+  }
+}
