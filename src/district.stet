@@ -1,4 +1,5 @@
 // An underground district as its planner describes it, and the whole numbers that follow from that.
+part district_proof
 
 // A length in metres, a speed in metres a second, or a density in people a square metre. These
 // ranges are far beyond any real plan, and keep the products below inside their types.
@@ -57,6 +58,9 @@ pub fn Passage.leads(self, from: Int, to: Int) -> Bool {
     (from == @from and to == @to) or (from == @to and to == @from)
   }
 
+  claim if not @is_closed and from == @from and to == @to { result }
+  claim if not @is_closed and not @is_one_way and from == @to and to == @from { result }
+
   is_forward = from == @from and to == @to
   is_backward = from == @to and to == @from
   not @is_closed and (is_forward or (is_backward and not @is_one_way))
@@ -106,22 +110,44 @@ pub spec fn District.is_copy_of(self, other: District) -> Bool {
 // Says for each place whether any walk leads from it to an exit.
 pub fn District.has_way_out(self) -> List<Bool> {
   claim includes_every_way_out(self, result)
+  claim every at in 0..@places.size { result[at] == @can_get_out(at) }
 
   var has_way_out = @places.map(place => place.is_exit)
+  prove every at, place in @places {
+    if place.is_exit { @can_get_out(at) }
+  } by {
+    an_exit_is_out(self, at)
+  }
+
   loop {
+    invariant every at in 0..@places.size {
+      if has_way_out[at] { @can_get_out(at) }
+    }
+
     var has_grown = false
     for done, passage in @passages {
       invariant has_grown or every earlier in @passages[..done] { spreads(earlier, has_way_out) }
+      invariant every at in 0..@places.size {
+        if has_way_out[at] { @can_get_out(at) }
+      }
 
       for (from, to) in [(passage.from, passage.to), (passage.to, passage.from)] {
+        invariant every at in 0..@places.size {
+          if has_way_out[at] { @can_get_out(at) }
+        }
+
         if passage.leads(from, to) and has_way_out[to] and not has_way_out[from] {
+          proof one_passage_further(self, passage, from, to)
           has_way_out[from] = true
           has_grown = true
         }
       }
     }
 
-    if not has_grown { return has_way_out }
+    if not has_grown {
+      proof no_way_out_is_missed(self, has_way_out)
+      return has_way_out
+    }
   }
 }
 
@@ -150,10 +176,14 @@ pub spec fn is_walk_to_exit(district: District, walk: [Size]) -> Bool {
     and is_walk_to_exit(district, walk[1..])
 }
 
-// Nobody is called cut off who has a way out, however long it is.
-pub proof fn no_way_out_is_missed(district: District, is_marked: [Bool], walk: [Size]) {
-  require includes_every_way_out(district, is_marked), is_walk_to_exit(district, walk)
-  claim is_marked[walk[0]]
+// A walk of any length.
+pub spec data Walk { places: List<Size> }
 
-  if walk.size > 1 { no_way_out_is_missed(district, is_marked, walk[1..]) }
+// Whether someone in this place has a way out.
+pub spec fn District.can_get_out(self, place: Int) -> Bool {
+  opaque
+
+  any walk: Walk {
+    is_walk_to_exit(self, walk.places) and walk.places[0] == place
+  }
 }

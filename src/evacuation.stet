@@ -50,7 +50,7 @@ pub fn audit(district: District, moves: [Move]) -> Evacuation {
   claim if succeeds {
     every at, place in district.places {
       place.is_exit
-        or result.final_counts[at] == if district.has_way_out()[at] { 0 } else { place.people }
+        or result.final_counts[at] == if district.can_get_out(at) { 0 } else { place.people }
     }
   }
 

@@ -19,7 +19,7 @@ pub fn Signs.of(district: District, proposed: [Sign?]) -> Signs? {
   // Signs stand at just those places that are underground and have a way out.
   claim if result is some(signs) {
     every at, place in district.places {
-      (signs.at[at] is not none) == (district.has_way_out()[at] and not place.is_exit)
+      (signs.at[at] is not none) == (district.can_get_out(at) and not place.is_exit)
     }
   }
 
