@@ -126,6 +126,8 @@ fn Crowd.moves(self) -> List<Move> {
 pub fn follow(district: District, signs: Signs, max_steps: Int) -> Evacuation {
   // These hold because the answer is audited at the end.
   claim if succeeds { can_be_walked(district, result.moves) }
+  claim if succeeds { result.counts_everyone_once(district) }
+  claim if succeeds { result.leaves_only_the_trapped(district) }
   claim if succeeds {
     out_within(district, result.moves, result.steps(), district.places.size) == result.reached
   }

@@ -3,7 +3,7 @@
 import ./district { District }
 import ./walkable {
   arrival, at_exits, can_be_walked, change, gain, is_allowed, keeps_to_capacities, load, out_within,
-  present,
+  present, trapped,
 }
 
 // Some people enter a passage during a step. They come out of it its travel time later, and can go
@@ -20,38 +20,37 @@ pub type Evacuation {
   pub readonly arrivals: List<Int>,  // how many reach the street in each step, up to the last one
 }
 
+// Every person is counted exactly once, where the moves leave them: at an exit, or else as cut off.
+pub spec fn Evacuation.counts_everyone_once(self, district: District) -> Bool {
+  @reached + @cut_off == district.places.sum(place => place.people)
+    and @reached == at_exits(district, @final_counts, district.places.size)
+    and @final_counts.size == district.places.size
+    and every at, place in district.places {
+      0 <= @final_counts[at] == place.people + gain(@moves, at)
+    }
+}
+
+// Those who are left underground are just those who began with no way out.
+pub spec fn Evacuation.leaves_only_the_trapped(self, district: District) -> Bool {
+  @cut_off == trapped(district, district.places.size)
+    and @final_counts.size == district.places.size
+    and every at, place in district.places {
+      place.is_exit or @final_counts[at] == if district.can_get_out(at) { 0 } else { place.people }
+    }
+}
+
 // The moves have to be in order of step and then of passage, with at most one for each such pair.
 pub fn audit(district: District, moves: [Move]) -> Evacuation {
   claim if succeeds {
     result.moves == moves and keeps_to_capacities(district, moves)
   }
 
-  // Every person is counted exactly once, as reaching an exit or as cut off.
-  claim if succeeds {
-    result.reached + result.cut_off == district.places.sum(place => place.people)
-  }
-
-  claim if succeeds {
-    result.reached == at_exits(district, result.final_counts, district.places.size)
-  }
-
-  claim if succeeds {
-    every at, place in district.places {
-      0 <= result.final_counts[at] == place.people + gain(moves, at)
-    }
-  }
+  claim if succeeds { result.counts_everyone_once(district) }
+  claim if succeeds { result.leaves_only_the_trapped(district) }
 
   // Everyone who reaches an exit has done so by the clearing time.
   claim if succeeds {
     out_within(district, moves, result.arrivals.size, district.places.size) == result.reached
-  }
-
-  // Those who are left underground are just those who began with no way out.
-  claim if succeeds {
-    every at, place in district.places {
-      place.is_exit
-        or result.final_counts[at] == if district.can_get_out(at) { 0 } else { place.people }
-    }
   }
 
   check_passages(district, moves)
@@ -62,6 +61,7 @@ pub fn audit(district: District, moves: [Move]) -> Evacuation {
   for at, count in final_counts {
     // Each place's people go into exactly one of the two totals.
     invariant reached + cut_off == final_counts[..at].sum()
+    invariant cut_off == trapped(district, at)
 
     if count < 0 { fail Violation.left_before_arriving }
     if district.places[at].is_exit {

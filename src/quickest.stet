@@ -203,13 +203,15 @@ fn Schedule.moves(self) -> List<Move> {
 }
 
 pub fn solve(district: District, max_steps: Int) -> Evacuation {
-  // The answer can be walked in its time, and nothing that can be walked gets as many out a step
-  // sooner. These hold because the answer is checked at the end, and not by a proof of the search.
+  // These hold because the answer is checked at the end, and not by a proof of the search.
   claim if succeeds { can_be_walked(district, result.moves) }
+  claim if succeeds { result.counts_everyone_once(district) }
+  claim if succeeds { result.leaves_only_the_trapped(district) }
   claim if succeeds {
     out_within(district, result.moves, result.steps(), district.places.size) == result.reached
   }
 
+  // Nothing that can be walked gets as many out a step sooner.
   claim every moves: [Move] {
     if succeeds and result.steps() > 0 and can_be_walked(district, moves) {
       out_within(district, moves, result.steps() - 1, district.places.size) < result.reached

@@ -71,6 +71,13 @@ pub spec fn at_exits(district: District, counts: [Int], size: Int) -> Int {
     + if district.places[size - 1].is_exit { counts[size - 1] } else { 0 }
 }
 
+// How many people begin with no way out, in the first `size` places.
+pub spec fn trapped(district: District, size: Int) -> Int {
+  if not 0 < size <= district.places.size { return 0 }
+  trapped(district, size - 1)
+    + if district.can_get_out(size - 1) { 0 } else { district.places[size - 1].people }
+}
+
 // Whether no move enters a passage that has one of these names.
 pub spec fn stays_out_of(district: District, moves: [Move], names: [Text]) -> Bool {
   every move in moves {
