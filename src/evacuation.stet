@@ -19,6 +19,19 @@ pub type Evacuation {
   pub readonly cut_off: Int,
   pub readonly arrivals: List<Int>,  // how many reach the street in each step, up to the last one
 }
+  claim @arrivals.sum() == @reached
+  claim every people in @arrivals { people >= 0 }
+  claim @arrivals.size == 0 or @arrivals[@arrivals.size - 1] > 0
+
+// How many have reached the street once this many steps have ended.
+pub spec fn Evacuation.out_by(self, steps: Int) -> Int { total_before(@arrivals, steps) }
+
+// In every step, the arrivals are just those whom the moves bring to an exit.
+pub spec fn Evacuation.times_its_moves(self, district: District) -> Bool {
+  every steps: Int {
+    @out_by(steps) == out_within(district, @moves, steps, district.places.size)
+  }
+}
 
 // Every person is counted exactly once, where the moves leave them: at an exit, or else as cut off.
 pub spec fn Evacuation.counts_everyone_once(self, district: District) -> Bool {
@@ -47,6 +60,7 @@ pub fn audit(district: District, moves: [Move]) -> Evacuation {
 
   claim if succeeds { result.counts_everyone_once(district) }
   claim if succeeds { result.leaves_only_the_trapped(district) }
+  claim if succeeds { result.times_its_moves(district) }
 
   // Everyone who reaches an exit has done so by the clearing time.
   claim if succeeds {
@@ -75,6 +89,14 @@ pub fn audit(district: District, moves: [Move]) -> Evacuation {
 
   arrivals = street_arrivals(district, moves)
   proof all_are_out_by(district, moves, final_counts, arrivals.size, district.places.size)
+  prove every steps: Int {
+    out_within(district, moves, steps, district.places.size)
+      == brought_up(district, moves, steps, district.places.size)
+  } by {
+    those_out_were_brought_up(district, moves, steps, district.places.size)
+  }
+
+  prove total_before(arrivals, arrivals.size) == arrivals.sum()
   Evacuation { moves, final_counts, reached, cut_off, arrivals }
 }
 
@@ -89,6 +111,25 @@ proof fn all_are_out_by(district: District, moves: [Move], counts: [Int], steps:
   claim out_within(district, moves, steps, size) == at_exits(district, counts, size)
 
   if size > 0 { all_are_out_by(district, moves, counts, steps, size - 1) }
+}
+
+// How many the moves have brought to the exits among the first `size` places, in this many steps.
+spec fn brought_up(district: District, moves: [Move], steps: Int, size: Int) -> Int {
+  moves.sum(
+    move => if move.to < size and is_exit(district, move.to) and arrival(district, move) < steps {
+      move.people
+    } else {
+      0
+    }
+  )
+}
+
+proof fn those_out_were_brought_up(district: District, moves: [Move], steps: Int, size: Int) {
+  require 0 <= size <= district.places.size
+  require every move in moves { not is_exit(district, move.from) }
+  claim out_within(district, moves, steps, size) == brought_up(district, moves, steps, size)
+
+  if size > 0 { those_out_were_brought_up(district, moves, steps, size - 1) }
 }
 
 spec fn is_exit(district: District, place: Int) -> Bool {
@@ -212,8 +253,20 @@ fn street_arrivals(district: District, moves: [Move]) -> List<Int> {
     if move.people > 0 and is_exit(district, move.to) { arrival(district, move) < result.size }
   }
 
+  claim every steps: Int {
+    total_before(result, steps) == brought_up(district, moves, steps, district.places.size)
+  }
+
+  claim every people in result { people >= 0 }
+  claim result.size == 0 or result[result.size - 1] > 0
+
   var arrivals = List<Int>()
-  for move in moves {
+  for done, move in moves {
+    invariant every steps: Int {
+      total_before(arrivals, steps)
+        == brought_up(district, moves[..done], steps, district.places.size)
+    }
+
     if move.people == 0 or not district.places[move.to].is_exit { continue }
     add_at(edit arrivals, move.arrival_step(district), move.people)
   }
@@ -222,14 +275,25 @@ fn street_arrivals(district: District, moves: [Move]) -> List<Int> {
 }
 
 // The clearing time, counted to the end of the step in which the last person comes up.
-pub fn Evacuation.steps(self) -> Size { @arrivals.size }
+pub fn Evacuation.steps(self) -> Size {
+  claim @out_by(result) == @reached
+  claim every sooner in 0..result { @out_by(sooner) < @reached }
+
+  @arrivals.size
+}
 
 // The steps that it takes until this percentage of those who can get out have.
 pub fn Evacuation.steps_until(self, percent: Int) -> Int {
   require 0 <= percent <= 100
+  claim 0 <= result <= @steps() and @out_by(result) * 100 >= @reached * percent
+  claim every sooner in 0..result { @out_by(sooner) * 100 < @reached * percent }
+  claim if percent == 100 { result == @steps() }
 
   var steps = 0, out = 0
   while out * 100 < @reached * percent {
+    invariant 0 <= steps <= @arrivals.size and out == @out_by(steps)
+    invariant every sooner in 0..steps { @out_by(sooner) * 100 < @reached * percent }
+
     out += @arrivals[steps]
     steps += 1
   }
@@ -239,7 +303,17 @@ pub fn Evacuation.steps_until(self, percent: Int) -> Int {
 
 // The steps that each person takes to get out, added up over everyone who does.
 pub fn Evacuation.person_steps(self) -> i128 {
+  // Each step adds one for everyone who wasn't out when it began.
+  claim result == range_list(0, @arrivals.size).sum(step => @reached - @out_by(step))
+
   var total = i128(0)
-  for step, people in @arrivals { total += i128(step + 1) * people }
+  for step, people in @arrivals {
+    invariant total
+      == range_list(0, step).sum(earlier => @reached - @out_by(earlier))
+        - step * (@reached - @out_by(step))
+
+    total += i128(step + 1) * people
+  }
+
   total
 }

@@ -65,3 +65,10 @@ test "refuses to lead people into a trap and then call them cut off" {
     Move { step: 0, passage: 0, from: 0, to: 1, people: 5 },
   ]) fails :left_behind
 }
+
+test "a step in which nobody comes up counts, unless it's after the last who does" {
+  evacuation = audit(sample(), [door(0, 3), door(1, 2), up(1, 1), up(4, 4), up(9, 0)])
+  expect evacuation.arrivals == [0, 0, 0, 1, 0, 0, 4]
+  expect [20, 21, 100].map(percent => evacuation.steps_until(percent)) == [4, 7, 7]
+  expect evacuation.person_steps() == 4 + 4 * 7
+}

@@ -207,6 +207,7 @@ pub fn solve(district: District, max_steps: Int) -> Evacuation {
   claim if succeeds { can_be_walked(district, result.moves) }
   claim if succeeds { result.counts_everyone_once(district) }
   claim if succeeds { result.leaves_only_the_trapped(district) }
+  claim if succeeds { result.times_its_moves(district) }
   claim if succeeds {
     out_within(district, result.moves, result.steps(), district.places.size) == result.reached
   }
