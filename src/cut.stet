@@ -1,8 +1,9 @@
 // Evidence that no schedule is quicker, which can be checked without trusting the solver.
-import ./district { District, Passage }
+import ./district { District, Passage, an_exit_is_out, one_passage_further }
 import ./evacuation { Evacuation, Move }
 import ./walkable {
   arrival, can_be_walked, change, is_allowed, keeps_to_capacities, load, out_within, present,
+  trapped,
 }
 
 part cut_proof
@@ -12,24 +13,61 @@ part cut_proof
 // the cut, or crossed it: left a place at or after its step, and reached the next before its step.
 pub data Cut { deadline: Size, beyond_until: List<Size> }
 
-// Whether fewer people could be out with one step less than the evacuation takes.
-pub fn Cut.rules_out_quicker(self, district: District, evacuation: Evacuation) -> Bool {
-  claim every moves: [Move] {
-    if result and can_be_walked(district, moves) {
-      out_within(district, moves, evacuation.steps() - 1, district.places.size) < evacuation.reached
-    }
-  }
+// At no step has any schedule that can be walked got more people out than this evacuation has.
+pub spec fn is_quickest(district: District, evacuation: Evacuation) -> Bool {
+  every steps: Size { is_ceiling(district, steps, evacuation.out_by(steps)) }
+}
 
-  most = @most_people_out(district) else return false
-  prove every moves: [Move] {
+pub spec fn is_ceiling(district: District, steps: Int, most: Int) -> Bool {
+  every moves: [Move] {
     if can_be_walked(district, moves) {
-      out_within(district, moves, @deadline, district.places.size) <= most
+      out_within(district, moves, steps, district.places.size) <= most
     }
-  } by {
-    if can_be_walked(district, moves) { no_schedule_beats_a_cut(self, district, moves) }
+  }
+}
+
+// For no steps, one step and so on, a number of people that no schedule can beat.
+pub type Ceilings { pub readonly district: read District, most_out: List<i128> }
+  claim every steps, most in @most_out { is_ceiling(@district, steps, most) }
+
+pub fn Ceilings.new(district: District) -> Ceilings { Ceilings { district, most_out: [] } }
+
+// The cuts' deadlines have to count up from 0.
+pub fn Ceilings.add(edit self, cut: Cut) {
+  require cut.deadline == @most_out.size
+  claim @district == old @district
+
+  most = cut.most_people_out(@district) else panic("the cut doesn't fit the district")
+  proof a_cut_is_a_ceiling(cut, @district)
+  @most_out.push(most)
+}
+
+// Whether the evacuation is at the ceiling in every step until it ends.
+pub fn Ceilings.are_met_by(self, evacuation: Evacuation) -> Bool {
+  claim if result {
+    every steps in 0..evacuation.steps() { is_ceiling(@district, steps, evacuation.out_by(steps)) }
   }
 
-  @deadline == evacuation.steps() - 1 and most < evacuation.reached
+  if @most_out.size < evacuation.steps() { return false }
+
+  var out = 0
+  for steps, people in evacuation.arrivals {
+    invariant out == evacuation.out_by(steps)
+    invariant every sooner in 0..steps { is_ceiling(@district, sooner, evacuation.out_by(sooner)) }
+
+    if out < @most_out[steps] { return false }
+    out += people
+  }
+
+  true
+}
+
+// However long it takes, no schedule gets anyone out whom the evacuation calls cut off.
+pub proof fn nobody_else_gets_out(district: District, evacuation: Evacuation) {
+  require evacuation.counts_everyone_once(district), evacuation.leaves_only_the_trapped(district)
+  claim every steps: Size { is_ceiling(district, steps, evacuation.reached) } by {
+    the_trapped_never_get_out(district, steps)
+  }
 }
 
 // No schedule gets more people than this out within the cut's deadline. It's none if the cut

@@ -1,4 +1,5 @@
 import random
+import ./evacuation { audit }
 import ./plan
 import ./quickest
 import ./samples
@@ -31,4 +32,26 @@ test "no cut is below what a real schedule does" (seed: u64) {
     expect cut.most_people_out(district) is some(most)
       and most >= evacuation.arrivals[..deadline].sum()
   }
+}
+
+test "the ceilings refuse a flow that's slow at any step, even if it ends as soon" {
+  district = plan.parse("""
+    step 1
+    area shop people=5
+    exit street
+    stairs up shop street length=1 width=3 speed=1 density=1
+    """)
+  (first, second, is_quick) = each((3, 2, true), (2, 3, false))
+  evacuation = audit(district, [
+    Move { step: 0, passage: 0, from: 0, to: 1, people: first },
+    Move { step: 1, passage: 0, from: 0, to: 1, people: second },
+  ])
+
+  var ceilings = Ceilings.new(district)
+  for deadline in 0..3 {
+    expect not ceilings.are_met_by(evacuation)
+    ceilings.add(Cut { deadline, beyond_until: [0, deadline] })
+  }
+
+  expect ceilings.are_met_by(evacuation) == is_quick
 }

@@ -164,3 +164,81 @@ proof fn window_keeps_to_capacity(
       == carried(moves, at, first, size - 1) + load(moves, first + size - 1, at)
   }
 }
+
+proof fn a_cut_is_a_ceiling(cut: Cut, district: District) {
+  require cut.fits(district)
+  claim is_ceiling(
+    district,
+    cut.deadline,
+    cut.begin_beyond(district, district.places.size)
+      + cut.room_to_cross(district, district.passages.size),
+  )
+
+  prove every moves: [Move] {
+    if can_be_walked(district, moves) {
+      out_within(district, moves, cut.deadline, district.places.size)
+        <= cut.begin_beyond(district, district.places.size)
+          + cut.room_to_cross(district, district.passages.size)
+    }
+  } by {
+    no_schedule_beats_a_cut(cut, district, moves)
+  }
+}
+
+// The cut that shows this has just the places with a way out beyond it, so nobody can cross it.
+proof fn the_trapped_never_get_out(district: District, steps: Size) {
+  claim is_ceiling(
+    district,
+    steps,
+    district.places.sum(place => place.people) - trapped(district, district.places.size),
+  )
+
+  cut = Cut {
+    deadline: steps,
+    beyond_until: range_list(0, district.places.size)
+      .map(at => if district.can_get_out(at) { steps } else { Size(0) }),
+  }
+
+  prove cut.surrounds_the_trapped(district)
+  prove every at, place in district.places {
+    if place.is_exit { district.can_get_out(at) }
+  } by {
+    an_exit_is_out(district, at)
+  }
+
+  a_cut_is_a_ceiling(cut, district)
+  only_the_free_begin_beyond(cut, district, district.places.size)
+  nobody_can_cross(cut, district, district.passages.size)
+}
+
+spec fn Cut.surrounds_the_trapped(self, district: District) -> Bool {
+  every at in 0..district.places.size {
+    @until(at) == if district.can_get_out(at) { @deadline } else { 0 }
+  }
+}
+
+proof fn only_the_free_begin_beyond(cut: Cut, district: District, size: Int) {
+  require cut.surrounds_the_trapped(district), 0 <= size <= district.places.size
+  claim cut.begin_beyond(district, size)
+    <= district.places[..size].sum(place => place.people) - trapped(district, size)
+
+  if size > 0 { only_the_free_begin_beyond(cut, district, size - 1) }
+}
+
+proof fn nobody_can_cross(cut: Cut, district: District, size: Int) {
+  require cut.surrounds_the_trapped(district), 0 <= size <= district.passages.size
+  claim cut.room_to_cross(district, size) == 0
+
+  if size > 0 {
+    passage = district.passages[size - 1]
+    (a, b) = (passage.from, passage.to)
+    nobody_can_cross(cut, district, size - 1)
+    if passage.leads(a, b) and district.can_get_out(b) {
+      one_passage_further(district, passage, a, b)
+    }
+
+    if passage.leads(b, a) and district.can_get_out(a) {
+      one_passage_further(district, passage, b, a)
+    }
+  }
+}

@@ -6,14 +6,14 @@ proof fn walk_gets_out(district: District, walk: Walk) {
   claim district.can_get_out(walk.places[0])
 }
 
-proof fn an_exit_is_out(district: District, place: Size) {
+pub proof fn an_exit_is_out(district: District, place: Size) {
   require place < district.places.size
   claim if district.places[place].is_exit { district.can_get_out(place) }
 
   if district.places[place].is_exit { walk_gets_out(district, Walk { places: [place] }) }
 }
 
-proof fn one_passage_further(district: District, passage: Passage, from: Size, to: Size) {
+pub proof fn one_passage_further(district: District, passage: Passage, from: Size, to: Size) {
   require district.passages.has(passage), passage.leads(from, to), district.can_get_out(to)
   claim district.can_get_out(from)
 

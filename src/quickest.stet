@@ -3,7 +3,7 @@
 // Copies are added one at a time. After each, augmenting paths bring as many more people as they
 // can to the exits in that newest step. They never take back an earlier arrival, so the result has
 // the most people out that's possible at every step, and not only at the last.
-import ./cut { Cut }
+import ./cut { Ceilings, Cut, is_quickest, nobody_else_gets_out }
 import ./district { District }
 import ./evacuation { Evacuation, Move, audit }
 import ./network { Network, TooManySteps }
@@ -212,7 +212,9 @@ pub fn solve(district: District, max_steps: Int) -> Evacuation {
     out_within(district, result.moves, result.steps(), district.places.size) == result.reached
   }
 
-  // Nothing that can be walked gets as many out a step sooner.
+  claim if succeeds { is_quickest(district, result) }
+
+  // So nothing that can be walked gets as many out a step sooner.
   claim every moves: [Move] {
     if succeeds and result.steps() > 0 and can_be_walked(district, moves) {
       out_within(district, moves, result.steps() - 1, district.places.size) < result.reached
@@ -230,12 +232,11 @@ pub fn solve(district: District, max_steps: Int) -> Evacuation {
     if has_way_out { underground += district.places[at].people }
   }
 
-  // The places and steps that are spent form a minimum cut. The one from the step before the last
-  // shows that the last was needed.
-  var cut = Cut { deadline: 0, beyond_until: [] }
+  // After each step, the places and steps that are spent form a minimum cut.
+  var ceilings = Ceilings.new(district)
   while underground > 0 {
     if schedule.steps >= max_steps { fail TooManySteps.for_any_flow }
-    cut = Cut { deadline: schedule.steps, beyond_until: schedule.spent_until }
+    ceilings.add(Cut { deadline: schedule.steps, beyond_until: copy schedule.spent_until })
     schedule.add_step(district)
     for at, place in district.places {
       if not place.is_exit { continue }
@@ -248,9 +249,10 @@ pub fn solve(district: District, max_steps: Int) -> Evacuation {
     panic("the quickest flow failed its audit: {e}")
   }
 
-  if evacuation.steps() > 0 and not cut.rules_out_quicker(district, evacuation) {
-    panic("the cut doesn't show that the flow is the quickest")
+  if not ceilings.are_met_by(evacuation) {
+    panic("the cuts don't show that the flow is the quickest")
   }
 
+  proof nobody_else_gets_out(district, evacuation)
   evacuation
 }
