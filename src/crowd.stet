@@ -4,6 +4,7 @@ import graph
 import ./district { District }
 import ./evacuation { Evacuation, Move, audit }
 import ./network { Network, TooManySteps }
+import ./signed_flow { is_kept_to, keeps_to }
 import ./signs { Sign, Signs }
 import ./walkable { can_be_walked, out_within }
 
@@ -129,11 +130,13 @@ pub fn follow(district: District, signs: Signs, max_steps: Int) -> Evacuation {
   claim if succeeds { result.counts_everyone_once(district) }
   claim if succeeds { result.leaves_only_the_trapped(district) }
   claim if succeeds { result.times_its_moves(district) }
+  claim if succeeds { keeps_to(signs, result.moves) }
   claim if succeeds {
     out_within(district, result.moves, result.steps(), district.places.size) == result.reached
   }
 
   moves = Crowd.new(district, signs, max_steps).moves()
+  if not is_kept_to(signs, moves) { panic("the signed flow strays from its signs") }
   audit(district, moves) catch e { panic("the signed flow failed its audit: {e}") }
 }
 
