@@ -4,7 +4,7 @@ import graph
 import ./district { District }
 import ./evacuation { Evacuation, Move, audit }
 import ./network { Network, TooManySteps }
-import ./signed_flow { is_kept_to, keeps_to }
+import ./signed_flow { is_kept_to, is_quickest_under, is_shown_quickest, keeps_to }
 import ./signs { Sign, Signs }
 import ./walkable { can_be_walked, out_within }
 
@@ -125,19 +125,25 @@ fn Crowd.moves(self) -> List<Move> {
 
 // The evacuation in which everyone follows these signs.
 pub fn follow(district: District, signs: Signs, max_steps: Int) -> Evacuation {
-  // These hold because the answer is audited at the end.
+  // These hold because the answer is checked at the end.
   claim if succeeds { can_be_walked(district, result.moves) }
   claim if succeeds { result.counts_everyone_once(district) }
   claim if succeeds { result.leaves_only_the_trapped(district) }
   claim if succeeds { result.times_its_moves(district) }
   claim if succeeds { keeps_to(signs, result.moves) }
+  claim if succeeds { is_quickest_under(signs, district, result) }
   claim if succeeds {
     out_within(district, result.moves, result.steps(), district.places.size) == result.reached
   }
 
   moves = Crowd.new(district, signs, max_steps).moves()
   if not is_kept_to(signs, moves) { panic("the signed flow strays from its signs") }
-  audit(district, moves) catch e { panic("the signed flow failed its audit: {e}") }
+  evacuation = audit(district, moves) catch e { panic("the signed flow failed its audit: {e}") }
+  if not is_shown_quickest(signs, district, evacuation) {
+    panic("the cuts don't show that the flow is as quick as its signs allow")
+  }
+
+  evacuation
 }
 
 pub fn signs_along(district: District, network: Network, signed_ways: [Size?]) -> Signs {

@@ -1,3 +1,4 @@
+import random
 import ./district { Passage }
 import ./plan
 import ./quickest
@@ -58,4 +59,24 @@ test "turning a sign and back gives the same flows as starting afresh" (seed: u6
 
     expect crowd == before
   }
+}
+
+// Any signs that lead out, however roundabout.
+fn random_signs(district: District, seed: u64) -> Signs {
+  var rng = random.new(seed), signs = nearest_exit_signs(district), ways = Network.of(district).ways
+  rng.shuffle(edit ways)
+  for way in ways {
+    var proposed = copy signs.at
+    proposed[way.from] = Sign { passage: way.passage, to: way.to }
+    signs = Signs.of(district, proposed) else continue
+  }
+
+  signs
+}
+
+// `follow` panics if it can't find the cuts, which no proof rules out.
+test "the crowd is shown to be as quick as any signs allow" (seed: u64) {
+  district = samples.tangle(seed, 14)
+  expect follow(district, random_signs(district, seed), 1000).reached
+    == quickest.solve(district, 1000).reached
 }

@@ -98,7 +98,7 @@ pub fn Cut.most_people_out(self, district: District) -> i128? {
 
     steps = @crossing_steps(district, passage, passage.from, passage.to)
       + @crossing_steps(district, passage, passage.to, passage.from)
-    most += i128(steps) * passage.capacity(district.step)
+    if steps > 0 { most += i128(steps) * passage.capacity(district.step) }
   }
 
   most
@@ -108,6 +108,6 @@ pub fn Cut.most_people_out(self, district: District) -> i128? {
 fn Cut.crossing_steps(self, district: District, passage: Passage, from: Size, to: Size) -> Int {
   claim result == @window(district, passage, from, to)
 
-  if not passage.leads(from, to) { return 0 }
+  if @beyond_until[to] <= @beyond_until[from] or not passage.leads(from, to) { return 0 }
   max(@beyond_until[to] - passage.travel_steps(district.step) - @beyond_until[from], 0)
 }

@@ -1,4 +1,5 @@
 import ./district { District }
+import ./evacuation { audit }
 import ./plan
 
 // Each flight takes 1 step, and passes 3 people a step.
@@ -28,4 +29,15 @@ test "refuses a move that no sign points along" {
   )
   expect is_kept_to(sample_signs(), [up(0, 3), up(1, 2)])
   expect not is_kept_to(sample_signs(), [up(0, 3), stray])
+}
+
+fn passes(moves: [Move]) -> Bool {
+  is_shown_quickest(sample_signs(), sample(), audit(sample(), moves))
+}
+
+test "refuses a flow in which people wait while there's room" {
+  expect passes([up(0, 3), up(1, 2)])      // The other stairs would be quicker, but have no sign.
+  expect not passes([up(0, 2), up(1, 3)])  // It ends as soon, but fewer are out before that.
+  expect not passes([up(0, 3), up(2, 2)])
+  expect not passes([up(1, 3), up(2, 2)])
 }
