@@ -157,6 +157,8 @@ pub fn signs_along(district: District, network: Network, signed_ways: [Size?]) -
 
 // Signs that show the shortest walk to the street, and take no account of queues.
 pub fn nearest_exit_signs(district: District) -> Signs {
+  claim result.suit(district) and result.cover(district)
+
   network = Network.of(district)
   backward = graph.Network.from_edges(
     district.places.size,

@@ -3,14 +3,18 @@ import cli
 import io
 import system
 import ./crowd
+import ./cut { is_quickest }
 import ./district { District, Measure, UnknownPassage }
+import ./evacuation { Evacuation }
 import ./listings
 import ./network { TooManySteps }
 import ./plan
 import ./quickest
 import ./report { Approach }
 import ./sign_search
-import ./walkable { stays_out_of }
+import ./signed_flow { is_quickest_under, keeps_to }
+import ./signs { Signs }
+import ./walkable { can_be_walked, stays_out_of }
 import ./widening
 
 // Finds the least time needed to empty an underground district, and how much fixed signs give away.
@@ -29,7 +33,47 @@ Options is cli.Cli {
 type Show = report | passages | quickest | signed
 type NotUtf8 {}
 
+// The evacuation can be walked in this district, and its counts and times are those of its moves.
+spec fn is_real(district: District, evacuation: Evacuation) -> Bool {
+  can_be_walked(district, evacuation.moves)
+    and evacuation.counts_everyone_once(district)
+    and evacuation.leaves_only_the_trapped(district)
+    and evacuation.times_its_moves(district)
+}
+
+spec fn is_what_signs_give(signs: Signs, district: District, evacuation: Evacuation) -> Bool {
+  is_real(district, evacuation)
+    and keeps_to(signs, evacuation.moves)
+    and is_quickest_under(signs, district, evacuation)
+}
+
 fn full_report(district: District, options: Options) -> Text {
+  claim before report.head_count(_, counted) { is_real(district, counted) }
+  claim before report.times(_, rows) {
+    (every row in rows { is_real(district, row.evacuation) }) and any row in rows {
+      row.title == "Quickest possible" and is_quickest(district, row.evacuation)
+    }
+  }
+
+  // The time given away is measured from the quickest flow, and is never less than nothing.
+  claim before report.given_away(_, best, other) {
+    is_real(district, best) and is_quickest(district, best) and 0 < best.steps() <= other.steps()
+  }
+
+  // The signs that are listed are the ones whose times were given.
+  claim before report.sign_list(_, signs) {
+    signs.suit(district)
+      and signs.cover(district)
+      and (any report.given_away(_, _, other) returned _ {
+        is_what_signs_give(signs, district, other)
+      })
+      and any report.times(_, rows) returned _ {
+        any row in rows {
+          row.title == "Proposed signs" and is_what_signs_give(signs, district, row.evacuation)
+        }
+      }
+  }
+
   fastest = quickest.solve(district, options.max_steps)
   head_count = report.head_count(district, fastest)
   if fastest.reached == 0 { return head_count }

@@ -132,6 +132,10 @@ fn Search.polish(edit self, choices: [Size]) {
 
 // The signs in `start` have to empty the district within `max_steps`.
 pub fn improve(district: District, start: Signs, max_steps: Int) -> Signs {
+  claim if succeeds {
+    result == start or (result.suit(district) and result.cover(district))
+  }
+
   first = Crowd.new(district, start, max_steps)
   network = first.network
   var choices = List<Size>()

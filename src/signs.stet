@@ -15,13 +15,7 @@ pub type Signs { pub readonly at: List<Sign?>, signs_left: List<Size> }
 
 pub fn Signs.of(district: District, proposed: [Sign?]) -> Signs? {
   claim if result is some(signs) { signs.at == proposed and signs.suit(district) }
-
-  // Signs stand at just those places that are underground and have a way out.
-  claim if result is some(signs) {
-    every at, place in district.places {
-      (signs.at[at] is not none) == (district.can_get_out(at) and not place.is_exit)
-    }
-  }
+  claim if result is some(signs) { signs.cover(district) }
 
   if proposed.size != district.places.size { return none }
   has_way_out = district.has_way_out()
@@ -64,6 +58,13 @@ pub spec fn Signs.suit(self, district: District) -> Bool {
         and district.passages[next.passage].leads(place, next.to)
         and (@at[next.to] is not none or district.places[next.to].is_exit)
     }
+  }
+}
+
+// Signs stand at just those places that are underground and have a way out.
+pub spec fn Signs.cover(self, district: District) -> Bool {
+  @at.size == district.places.size and every at, place in district.places {
+    (@at[at] is not none) == (district.can_get_out(at) and not place.is_exit)
   }
 }
 
