@@ -1,5 +1,8 @@
 // These tests run the real main on a simulated machine.
 import server/scenarios { CommandResult, run_command, write_file }
+import ./district { Passage }
+import ./model
+import ./samples
 
 // The hall's crowd can use both stairs at once, unless a sign sends everyone the same way.
 const small_plan = """
@@ -176,5 +179,89 @@ test "says what's wrong with a plan" with scenarios {
     write_file("shift-jis", [u8(0x93), 0x58])
     expect run_command("shift-jis") == refusal(1, "the plan has to be saved as UTF-8")
     expect run_command("missing") == refusal(2, "\"missing\": no such file or folder")
+  })
+}
+
+// The words in each row of the report's table that has this heading.
+fn rows_under(report: Str, heading: Str) -> List<List<Text>> {
+  table_text = report.cut_text(heading).1 else return []
+  table_text.cut_text("\n\n").0.lines()[1..].map(line => line.words().map(word => copy word))
+}
+
+fn clock(seconds: Int) -> Text { "{seconds / 60}:{(seconds % 60).zero_pad(2)}" }
+
+// The passage to take from each place: the one that the report lists, or else the only one there
+// is.
+fn printed_signs(district: District, report: Str) -> Map<Size, Passage> {
+  rows = rows_under(report, "PROPOSED SIGN AT")
+  var signs = Map<Size, Passage>()
+  for at in model.places_with_a_way_out(district) {
+    if district.places[at].is_exit { continue }
+    var choices = district.passages.filter(passage => passage.from == at or passage.to == at)
+    if rows.first_where(row => row[0] == district.places[at].name) is some(row) {
+      choices.retain(passage => passage.name == row[1])
+    }
+
+    expect choices.size == 1
+    signs[at] = choices[0]
+  }
+
+  // Each row also says where its sign leads next, and in the end.
+  for row in rows {
+    var walk: List<Size> = [
+      district.places.find_where(place => place.name == row[0]) else panic("no such place"),
+    ]
+    while signs.get(walk[walk.size - 1]) is some(passage) {
+      next = model.far_end(passage, walk[walk.size - 1]) else panic("the way is barred")
+      expect not walk.has(next)
+      walk.push(next)
+    }
+
+    expect row[2..] == [district.places[walk[1]].name, district.places[walk[walk.size - 1]].name]
+  }
+
+  signs
+}
+
+type SampleStep = Int where 1 <= it <= 3
+
+test "people who follow the printed signs one by one give the printed numbers" (
+  seed: u64,
+  step: SampleStep,
+  to_close: u8,
+) with scenarios {
+  var district = District { ..samples.tangle(seed, 9), step }
+  input = model.plan_text(district)
+  closed = Int(to_close) % district.passages.size
+  district.passages[closed].is_closed = true
+
+  with_tool(() => {
+    run = run_command("- --close {district.passages[closed].name}", input: input)
+    expect run.exit_code == 0
+    report = run.stdout
+    arrivals = model.walk_out(
+      district,
+      if report.contains("MINUTES") { printed_signs(district, report) } else { Map() },
+    )
+    way_out = model.places_with_a_way_out(district)
+    var trapped = List<List<Text>>(), cut_off = 0
+    for at, place in district.places {
+      if way_out.has(at) or place.people == 0 { continue }
+      trapped.push([place.name, "{place.people}"])
+      cut_off += place.people
+    }
+
+    expect report.lines()[..3].map(line => line.words().last()?.to_int())
+      == [arrivals.size + cut_off, arrivals.size, cut_off]
+    expect rows_under(report, "NO WAY OUT FROM") == trapped
+    if arrivals.is_empty() { return }
+
+    times = rows_under(report, "MINUTES TO THE STREET")
+    expect times[1][2..] == [50, 90, 100].map(
+      percent => clock(arrivals[(arrivals.size * percent).ceil_div(100) - 1].seconds)
+    )
+    for row in rows_under(report, "PEOPLE AT EACH EXIT") {
+      expect row[2] == "{arrivals.count(arrival => district.places[arrival.exit].name == row[0])}"
+    }
   })
 }

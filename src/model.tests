@@ -1,0 +1,90 @@
+// A plain model of people who follow the printed signs, written from README.md alone. It calls none
+// of the program's functions, and only suits districts that have the samples' unit pace.
+import ./district { District, Passage }
+
+pub fn plan_text(district: District) -> Text {
+  var text = "step {district.step}\n"
+  for place in district.places {
+    text.add(
+      if place.is_exit {
+        "exit {place.name}\n"
+      } else {
+        "area {place.name} people={place.people}\n"
+      }
+    )
+  }
+
+  for passage in district.passages {
+    ends = "{district.places[passage.from].name} {district.places[passage.to].name}"
+    text.add("{passage.kind.name} {passage.name} {ends} speed=1 density=1")
+    text.add(" length={passage.length.text()} width={passage.width.text()}")
+    if passage.is_one_way { text.add(" one-way") }
+    text.add(if passage.is_closed { " closed\n" } else { "\n" })
+  }
+
+  text
+}
+
+// Where the passage takes someone from this place, if they may use it.
+pub fn far_end(passage: Passage, place: Size) -> Size? {
+  if passage.is_closed { return none }
+  if passage.from == place { return passage.to }
+  if passage.to == place and not passage.is_one_way { passage.from } else { none }
+}
+
+pub fn places_with_a_way_out(district: District) -> Set<Size> {
+  var found = Set<Size>()
+  for _ in district.places {
+    for at, place in district.places {
+      if place.is_exit
+          or district.passages.any(
+            passage => far_end(passage, at) is some(end) and found.has(end)
+          ) {
+        found.add(at)
+      }
+    }
+  }
+
+  found
+}
+
+// Where one person comes up, and the second at which that step ends.
+pub data Arrival { exit: Size, seconds: Int }
+
+type Person { place: Size, ready_at: Int = 0 }
+
+// Moves one person at a time, and lists them in the order in which they come up. `signs` has the
+// passage to take from each place that has a way out.
+pub fn walk_out(district: District, signs: Map<Size, Passage>) -> List<Arrival> {
+  var people = List<Person>(), arrivals = List<Arrival>(), step = 0
+  for place, _ in signs {
+    people.grow_by(district.places[place].people, Person { place })
+  }
+
+  while arrivals.size < people.size {
+    expect step < 1000
+    var entered = List.filled(district.places.size, 0)
+    for edit person in people {
+      if district.places[person.place].is_exit {
+        if person.ready_at == step {
+          arrivals.push(Arrival { exit: person.place, seconds: (step + 1) * district.step })
+        }
+
+        continue
+      }
+
+      passage = signs[person.place]
+      is_full = entered[person.place] == passage.width.to_int(:down) * district.step
+      if person.ready_at > step or is_full { continue }
+      entered[person.place] += 1
+      person = Person {
+        place: far_end(passage, person.place) else panic("the sign points a way that's barred"),
+        ready_at: step + passage.length.to_int(:down).ceil_div(district.step),
+      }
+    }
+
+    step += 1
+  }
+
+  arrivals
+}
