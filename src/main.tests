@@ -1,5 +1,5 @@
 // These tests run the real main on a simulated machine.
-import server/scenarios { CommandResult, run_command, write_file }
+import server/scenarios { CommandResult, run_command, start_command, write_file }
 import ./district { Passage }
 import ./model
 import ./samples
@@ -179,6 +179,15 @@ test "says what's wrong with a plan" with scenarios {
     write_file("shift-jis", [u8(0x93), 0x58])
     expect run_command("shift-jis") == refusal(1, "the plan has to be saved as UTF-8")
     expect run_command("missing") == refusal(2, "\"missing\": no such file or folder")
+  })
+}
+
+test "ends quietly if nobody is reading any more" with scenarios {
+  with_tool(() => {
+    command = start_command("-", piped_input: small_plan.bytes, has_piped_output: true)
+    command.close_output()
+    command.close_input()
+    expect command.wait_for_exit(10s) == 141 and command.stderr() == ""
   })
 }
 

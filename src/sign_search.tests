@@ -42,6 +42,13 @@ test "its signs are between the quickest flow and the nearest-exit signs" (seed:
   expect steps <= steps_with(district, crowd.nearest_exit_signs(district))
 }
 
+test "it passes over turns that would take more steps than it's allowed" (seed: u64) {
+  district = samples.tangle(seed, 12)
+  nearest = crowd.nearest_exit_signs(district)
+  max_steps = steps_with(district, nearest)
+  expect steps_with(district, improve(district, nearest, max_steps)) <= max_steps
+}
+
 test "a crowd is sent past narrow stairs, and an empty corner gets the shortest walk" {
   district = plan.parse("""
     area hall people=300
