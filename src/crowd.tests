@@ -39,6 +39,20 @@ test "the nearest exit is the one with the shortest walk, however narrow" {
   expect follow(district, signs, each(0..13)) fails :for_these_signs
 }
 
+// If no first passage gives a shorter walk than the signs do, then no walk at all is shorter.
+test "no walk to the street is shorter than the nearest-exit signs show" (seed: u64) {
+  district = samples.tangle(seed, 14)
+  signs = nearest_exit_signs(district)
+  var steps_left = List.filled(district.places.size, 0)
+  for place in signs.farthest_first().reversed() {
+    Sign { passage, to } = signs.at[place] else continue
+    steps_left[place] = district.passages[passage].travel_steps(district.step) + steps_left[to]
+  }
+
+  expect Network.of(district).ways
+    .all(way => steps_left[way.from] <= way.travel_steps + steps_left[way.to])
+}
+
 test "turning a sign and back gives the same flows as starting afresh" (seed: u64) {
   district = samples.tangle(seed, 10)
   signs = nearest_exit_signs(district)

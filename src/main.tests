@@ -72,6 +72,45 @@ test "a district with one way out needs no signs, and loses nothing by them" wit
   })
 }
 
+test "even one person, one step or one second is reported" with scenarios {
+  with_tool(() => {
+    write_file(
+      "close",
+      """
+        step 1
+        walking stairs speed=1 density=1
+        area hall people=2
+        area store people=1
+        exit street
+        stairs A hall street length=1 width=1
+        stairs B hall street length=1 width=1
+        """,
+    )
+    report = run_command("close").stdout
+    expect rows_under(report, "NO WAY OUT FROM") == [["store", "1"]]
+    expect report.contains("\nThese leave out the people who are cut off.\n")
+    expect report.contains("\nThe proposed signs give away 0:01, or 50.0% of the quickest time.\n")
+
+    // Widening either flight saves one of the five people one step.
+    write_file(
+      "queues",
+      """
+        step 1
+        walking stairs speed=1 density=1
+        area near people=2
+        area quick people=1
+        area far people=2
+        exit street
+        stairs Q quick street length=1 width=1
+        stairs N near street length=1 width=1
+        stairs F far street length=5 width=1
+        """,
+    )
+    expect rows_under(run_command("queues").stdout, "STAIRS TO WIDEN")
+      == [["F", "1", "m", "0:06", "0:01", "0.2", "s"], ["N", "1", "m", "0:07", "0:00", "0.2", "s"]]
+  })
+}
+
 test "says so when widening doesn't help" with scenarios {
   with_tool(() => {
     expect run_command("small --widen 0.01").stdout
@@ -245,13 +284,20 @@ test "people who follow the printed signs one by one give the printed numbers" (
   district.passages[closed].is_closed = true
 
   with_tool(() => {
-    run = run_command("- --close {district.passages[closed].name}", input: input)
+    command = "- --close {district.passages[closed].name}"
+    run = run_command(command, input: input)
     expect run.exit_code == 0
     report = run.stdout
-    arrivals = model.walk_out(
-      district,
-      if report.contains("MINUTES") { printed_signs(district, report) } else { Map() },
-    )
+    signs = if report.contains("MINUTES") {
+      printed_signs(district, report)
+    } else {
+      Map<Size, Passage>()
+    }
+
+    model.Outcome { arrivals, moves } = model.walk_out(district, signs)
+    listing = run_command("{command} --show signed", input: input).stdout
+    expect listing.lines()[1..].map(line => copy line).sorted() == moves.sorted()
+
     way_out = model.places_with_a_way_out(district)
     var trapped = List<List<Text>>(), cut_off = 0
     for at, place in district.places {

@@ -32,6 +32,10 @@ pub fn far_end(passage: Passage, place: Size) -> Size? {
   if passage.to == place and not passage.is_one_way { passage.from } else { none }
 }
 
+fn steps_to_walk(district: District, passage: Passage) -> Int {
+  passage.length.to_int(:down).ceil_div(district.step)
+}
+
 pub fn places_with_a_way_out(district: District) -> Set<Size> {
   var found = Set<Size>()
   for _ in district.places {
@@ -51,12 +55,15 @@ pub fn places_with_a_way_out(district: District) -> Set<Size> {
 // Where one person comes up, and the second at which that step ends.
 pub data Arrival { exit: Size, seconds: Int }
 
+// `moves` has the lines of `--show signed`, in any order.
+pub data Outcome { arrivals: List<Arrival>, moves: List<Text> }
+
 type Person { place: Size, ready_at: Int = 0 }
 
 // Moves one person at a time, and lists them in the order in which they come up. `signs` has the
 // passage to take from each place that has a way out.
-pub fn walk_out(district: District, signs: Map<Size, Passage>) -> List<Arrival> {
-  var people = List<Person>(), arrivals = List<Arrival>(), step = 0
+pub fn walk_out(district: District, signs: Map<Size, Passage>) -> Outcome {
+  var people = List<Person>(), arrivals = List<Arrival>(), moves = List<Text>(), step = 0
   for place, _ in signs {
     people.grow_by(district.places[place].people, Person { place })
   }
@@ -79,12 +86,20 @@ pub fn walk_out(district: District, signs: Map<Size, Passage>) -> List<Arrival> 
       entered[person.place] += 1
       person = Person {
         place: far_end(passage, person.place) else panic("the sign points a way that's barred"),
-        ready_at: step + passage.length.to_int(:down).ceil_div(district.step),
+        ready_at: step + steps_to_walk(district, passage),
       }
+    }
+
+    for from, passage in signs {
+      to = far_end(passage, from) else continue
+      if entered[from] == 0 { continue }
+      ends = "{district.places[from].name},{district.places[to].name}"
+      arrival_step = step + 1 + steps_to_walk(district, passage)
+      moves.push("{step + 1},{passage.name},{ends},{entered[from]},{arrival_step}")
     }
 
     step += 1
   }
 
-  arrivals
+  Outcome { arrivals, moves }
 }

@@ -43,6 +43,19 @@ test "reads every kind of line" {
   }
 }
 
+test "a walking line keeps its own kind's usual value for what it leaves out" {
+  district = parse("""
+    walking corridor density=1
+    walking stairs density=3
+    exit a
+    exit b
+    corridor c a b length=1 width=1
+    stairs s a b length=1 width=1
+    """)
+  expect district.passages.map(passage => passage.pace)
+    == [Pace { speed: 1, density: 1 }, Pace { speed: 0.45, density: 3 }]
+}
+
 test "accepts a byte-order mark, CR LF, tabs and full-width spaces" {
   expect parse("\u{feff}area\u{3000}店\tpeople=3\r\n")
     == District { step: 5, places: [Place { name: "店", people: 3 }], passages: [] }

@@ -1,3 +1,4 @@
+import ./network { Network }
 import ./plan
 import ./quickest
 import ./samples
@@ -40,6 +41,20 @@ test "its signs are between the quickest flow and the nearest-exit signs" (seed:
   steps = steps_with(district, search(district))
   expect quickest.solve(district, 1000).steps() <= steps
   expect steps <= steps_with(district, crowd.nearest_exit_signs(district))
+}
+
+test "turning one of its signs shortens neither the clearing time nor, in a tie, the total" (
+  seed: u64,
+) {
+  district = samples.tangle(seed, 12)
+  signs = search(district)
+  found = crowd.follow(district, signs, 1000)
+  for way in Network.of(district).ways {
+    var proposed = copy signs.at
+    proposed[way.from] = Sign { passage: way.passage, to: way.to }
+    turned = crowd.follow(district, Signs.of(district, proposed) else continue, 1000)
+    expect (found.steps(), found.person_steps()) <= (turned.steps(), turned.person_steps())
+  }
 }
 
 test "it passes over turns that would take more steps than it's allowed" (seed: u64) {
