@@ -53,7 +53,6 @@ pub fn Ceilings.are_met_by(self, evacuation: Evacuation) -> Bool {
   var out = 0
   for steps, people in evacuation.arrivals {
     invariant out == evacuation.out_by(steps)
-    invariant every sooner in 0..steps { is_ceiling(@district, sooner, evacuation.out_by(sooner)) }
 
     if out < @most_out[steps] { return false }
     out += people

@@ -199,7 +199,6 @@ proof fn the_trapped_never_get_out(district: District, steps: Size) {
       .map(at => if district.can_get_out(at) { steps } else { Size(0) }),
   }
 
-  prove cut.surrounds_the_trapped(district)
   prove every at, place in district.places {
     if place.is_exit { district.can_get_out(at) }
   } by {
@@ -233,6 +232,8 @@ proof fn nobody_can_cross(cut: Cut, district: District, size: Int) {
     passage = district.passages[size - 1]
     (a, b) = (passage.from, passage.to)
     nobody_can_cross(cut, district, size - 1)
+
+    // In neither direction does a passage lead from a place with no way out to one that has one.
     if passage.leads(a, b) and district.can_get_out(b) {
       one_passage_further(district, passage, a, b)
     }

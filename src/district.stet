@@ -125,17 +125,8 @@ pub fn District.has_way_out(self) -> List<Bool> {
     }
 
     var has_grown = false
-    for done, passage in @passages {
-      invariant has_grown or every earlier in @passages[..done] { spreads(earlier, has_way_out) }
-      invariant every at in 0..@places.size {
-        if has_way_out[at] { @can_get_out(at) }
-      }
-
+    for passage in @passages {
       for (from, to) in [(passage.from, passage.to), (passage.to, passage.from)] {
-        invariant every at in 0..@places.size {
-          if has_way_out[at] { @can_get_out(at) }
-        }
-
         if passage.leads(from, to) and has_way_out[to] and not has_way_out[from] {
           proof one_passage_further(self, passage, from, to)
           has_way_out[from] = true

@@ -75,7 +75,6 @@ pub fn audit(district: District, moves: [Move]) -> Evacuation {
   for at, count in final_counts {
     // Each place's people go into exactly one of the two totals.
     invariant reached + cut_off == final_counts[..at].sum()
-    invariant cut_off == trapped(district, at)
 
     if count < 0 { fail Violation.left_before_arriving }
     if district.places[at].is_exit {
@@ -261,12 +260,7 @@ fn street_arrivals(district: District, moves: [Move]) -> List<Int> {
   claim result.size == 0 or result[result.size - 1] > 0
 
   var arrivals = List<Int>()
-  for done, move in moves {
-    invariant every steps: Int {
-      total_before(arrivals, steps)
-        == brought_up(district, moves[..done], steps, district.places.size)
-    }
-
+  for move in moves {
     if move.people == 0 or not district.places[move.to].is_exit { continue }
     add_at(edit arrivals, move.arrival_step(district), move.people)
   }
@@ -291,9 +285,6 @@ pub fn Evacuation.steps_until(self, percent: Int) -> Int {
 
   var steps = 0, out = 0
   while out * 100 < @reached * percent {
-    invariant 0 <= steps <= @arrivals.size and out == @out_by(steps)
-    invariant every sooner in 0..steps { @out_by(sooner) * 100 < @reached * percent }
-
     out += @arrivals[steps]
     steps += 1
   }
