@@ -101,6 +101,8 @@ fn full_report(district: District, options: Options) -> Text {
 }
 
 fn answer(plan_bytes: [u8], options: Options) -> Text {
+  claim before listings.moves(district, evacuation) { is_real(district, evacuation) }
+
   // Nobody enters a passage that --close names, in any flow that's listed or timed.
   claim before listings.moves(district, evacuation) {
     stays_out_of(district, evacuation.moves, options.close)
