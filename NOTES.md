@@ -8,10 +8,12 @@
 ## Rules that must always hold
 1. Every person is counted exactly once, as reaching an exit or as cut off.
 2. Nobody is called cut off who has a way out.
-3. No passage carries more than its whole-number capacity in a step, both directions together, and closed ones carry nobody.
+3. No passage carries more than its whole-number capacity in a step, both directions together, and closed ones carry nobody, whether the plan or `--close` closed them.
 4. Following the proposed signs never leads in a circle, and ends at an exit.
-5. The quickest time can really be walked, and nothing is quicker.
+5. The quickest times, for half, 90% and all, can really be walked, and nothing is quicker.
 6. Rounding never makes a passage look wider or shorter than it is.
+7. The flow behind "Proposed signs" keeps to the printed signs, and takes no longer than they need.
+8. Every time that's printed is that of a flow's moves.
 
 ## Other rules
 - Measures run from 0.001 to 10,000 with at most three decimals, a step is 1 to 10,000 whole seconds, and an area holds at most a billion people. These ranges only keep the arithmetic exact.
