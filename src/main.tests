@@ -221,6 +221,13 @@ test "says what's wrong with a plan" with scenarios {
   })
 }
 
+test "a plan whose lines end in CR alone is read to its end" with scenarios {
+  with_tool(() => {
+    expect run_command("-", input: "# Level B1\n{small_plan}".replace("\n", "\r"))
+      == run_command("small")
+  })
+}
+
 test "ends quietly if nobody is reading any more" with scenarios {
   with_tool(() => {
     command = start_command("-", piped_input: small_plan.bytes, has_piped_output: true)
