@@ -61,6 +61,29 @@ test "accepts a byte-order mark, CR LF, tabs and full-width spaces" {
     == District { step: 5, places: [Place { name: "店", people: 3 }], passages: [] }
 }
 
+// Everything that Unicode counts as the end of a line.
+table Ending          | text: Str {
+  lf                  | "\n"
+  cr_lf               | "\r\n"
+  cr                  | "\r"
+  vertical_tab        | "\u{b}"
+  form_feed           | "\u{c}"
+  next_line           | "\u{85}"
+  line_separator      | "\u{2028}"
+  paragraph_separator | "\u{2029}"
+}
+
+test "every line counts, however it and the comments around it end" (lines: List<(Ending, Bool)>) {
+  var text = "", places = List<Place>()
+  for at, (ending, has_comment) in lines {
+    text.add("area a{at} people=1{if has_comment { " # a note" } else { "" }}{ending.text}")
+    places.push(Place { name: "a{at}", people: 1 })
+  }
+
+  expect parse(text).places == places
+  expect mistake_in("{text}junction") == "{lines.size + 3}: this junction line needs a name"
+}
+
 // What's wrong with these lines, when they follow two places named a and b.
 fn mistake_in(lines: Str) -> Text {
   _ = parse("area a people=1\nexit b\n{lines}") catch e { return "{e.line_number}: {e.message}" }
