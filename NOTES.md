@@ -17,6 +17,7 @@
 
 ## Other rules
 - Measures run from 0.001 to 10,000 with at most three decimals, a step is 1 to 10,000 whole seconds, and an area holds at most a billion people. These ranges only keep the arithmetic exact.
+- A line of a plan, and so a comment, ends at LF, CR LF, a lone CR or any other of Unicode's line endings.
 - Places and passages have separate names, so an exit and its stairs may share one. A passage can't join a place to itself.
 - An exit is the street. It holds any number, and nobody goes back down from it.
 - An area with several passages gets a sign, as a junction does. The report leaves out the sign at a place with only one passage.

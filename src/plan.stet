@@ -145,9 +145,15 @@ fn Draft.read_passage(edit self, edit line: Line, kind: Kind) {
   @passages.push(passage)
 }
 
+// Whatever an editor may show as the end of a line has to end a comment, or it would hide the next.
+fn is_line_ending(char: Char) -> Bool {
+  char is '\n' | '\r' | '\u{b}' | '\u{c}' | '\u{85}' | '\u{2028}' | '\u{2029}'
+}
+
 pub fn parse(text: Str) -> District {
+  plain_text = text.trim_prefix("\u{feff}").replace("\r\n", "\n")
   var draft = Draft {}, passage_lines = List<(Line, Kind)>()
-  for index, line_text in text.trim_prefix("\u{feff}").lines() {
+  for index, line_text in unicode.split_where(plain_text, is_line_ending) {
     var line = split_line(index + 1, line_text) else continue
 
     // Passages wait until the rest has been read, so that lines can come in any order.
