@@ -1,0 +1,50 @@
+#!/usr/bin/env python3
+"""The built program, $PROGRAM, takes about as long on 900 shops however they're laid out.
+
+Each layout is measured against a square one, in processor time, so a slow or busy machine passes too.
+"""
+import math
+import os
+import random
+import resource
+import subprocess
+
+JUNCTIONS, SHOPS_AT_A_JUNCTION = 300, 3
+TIMES_AS_LONG = 10
+
+
+def plan(rows, exits=24, corridor_widths=(2, 3, 4, 6, 8), stairs_widths=(1.5, 2.4, 4)):
+    rng, lines, columns = random.Random(1), [], JUNCTIONS // rows
+    for row in range(rows):
+        for column in range(columns):
+            here = f"j{row}-{column}"
+            lines.append(f"junction {here}")
+            for r, c in ((row + 1, column), (row, column + 1)):
+                if r < rows and c < columns:
+                    size = f"length={rng.randint(10, 40)} width={rng.choice(corridor_widths)}"
+                    lines.append(f"corridor {here}j{r}-{c} {here} j{r}-{c} {size}")
+            for number in range(SHOPS_AT_A_JUNCTION):
+                shop = f"{here}-shop{number}"
+                lines.append(f"area {shop} people={rng.randint(5, 80)}")
+                lines.append(f"corridor {shop}-door {shop} {here} length=5 width=1.6")
+
+    for number in range(exits):
+        foot = f"j{rng.randrange(rows)}-{rng.randrange(columns)}"
+        size = f"length={rng.randint(12, 30)} width={rng.choice(stairs_widths)}"
+        lines += [f"exit X{number}", f"stairs X{number} {foot} X{number} {size}"]
+
+    return "\n".join(lines)
+
+
+def is_reported(text, seconds=None):
+    def limit_time():
+        if seconds is not None:
+            resource.setrlimit(resource.RLIMIT_CPU, (seconds, seconds))
+
+    return subprocess.run([os.environ["PROGRAM"], "-"], input=text, text=True,
+                          stdout=subprocess.DEVNULL, preexec_fn=limit_time).returncode == 0
+
+
+assert is_reported(plan(rows=15))
+allowed = math.ceil(TIMES_AS_LONG * resource.getrusage(resource.RUSAGE_CHILDREN).ru_utime)
+assert is_reported(plan(rows=3), allowed), f"three long streets took over {allowed} s"
