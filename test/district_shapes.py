@@ -47,4 +47,8 @@ def is_reported(text, seconds=None):
 
 assert is_reported(plan(rows=15))
 allowed = math.ceil(TIMES_AS_LONG * resource.getrusage(resource.RUSAGE_CHILDREN).ru_utime)
-assert is_reported(plan(rows=3), allowed), f"three long streets took over {allowed} s"
+
+layouts = [dict(rows=rows, exits=exits) for rows, exits in ((1, 6), (1, 24), (2, 24), (3, 24), (15, 48))]
+layouts += [dict(rows=rows, corridor_widths=(1, 1.5, 2), stairs_widths=(6, 8)) for rows in (3, 15)]
+too_slow = [layout for layout in layouts if not is_reported(plan(**layout), allowed)]
+assert not too_slow, f"these failed or took over {allowed} s: {too_slow}"
