@@ -10,19 +10,31 @@ import ./network { Network, TooManySteps }
 import ./walkable { can_be_walked, out_within }
 
 // How strongly a search heads for the people who have no route yet. Any value gives the same times.
-// This one is some 30 times as fast as 0, which is breadth-first, on a large grid of corridors.
+// This one is 5 to 40 times as fast as 0, which is breadth-first, on large grids of corridors.
 const steering = 4
 
-// A change to the schedule that carries people from one (place, step) to another.
+// How many steps a search looks back from a visit before the others get their turn. Without a
+// limit, each search would read through the whole past of a passage that has always been full.
+const steps_per_turn = 64
+
+// A change to the schedule that carries people from one place and step to another.
 type Change =
-  | wait               // to the same place, a step later
-  | cancel_wait        // to the same place, a step earlier
+  | come_up            // at the exit, where the path ends
   | walk(Size)         // along this way
   | cancel_walk(Size)  // back to where and when someone set out along this way
 
-// A (place, step) that the search has found. `change` leads from it to the visit at `next`, which
-// is one closer to the exit, and `depth` counts the changes from here to there.
-type Visit { place: Size, step: Size, change: Change, next: Size, depth: Size }
+// A place that the search has found. In `step`, `change` leads from it to the visit at `next`,
+// which is one closer to the exit, and `depth` counts the changes from here to there.
+//
+// Anyone who's at the place before `until` can take that path: by waiting if they're early, or by
+// standing in for someone who would have waited if they're late. So one visit covers all those
+// steps, and a search that's led astray doesn't wade through them one by one.
+type Visit { place: Size, step: Size, until: Size, change: Change, next: Size, depth: Size }
+
+// The visit at this position still has to be followed up, for the steps before `until`.
+type Lead { priority: Int, at: Size, until: Size }
+
+Lead is Ordered
 
 // Anyone who has no route yet stays where they began, so this is always a schedule that can be
 // walked.
@@ -37,9 +49,9 @@ type Schedule {
   // never changes that, so later searches needn't look there again.
   spent_until: List<Size>,
 
-  visits: List<Visit> = [],              // the latest search
-  frontier: Heap<(Int, Size)> = Heap(),  // the visits still to follow up, each after its priority
-  is_visited: List<Bool> = [],           // for each step and place
+  visits: List<Visit> = [],  // the latest search
+  frontier: Heap<Lead> = Heap(),
+  found_until: List<Size>,  // each place's earlier steps are spent, or in a visit
 
   // How many passages each place was from someone without a route, and how many visits ago that
   // was. It only steers the search, so it's fine for it to be out of date.
@@ -57,16 +69,52 @@ fn Schedule.add_step(edit self, district: District) {
   }
 
   @walking.grow_by(@network.ways.size, 0)
-  @is_visited.grow_by(@place_count, false)
   @steps += 1
 }
 
-inline fn Schedule.visit(edit self, place: Size, step: Int, change: Change, next: Size) {
-  if step < @spent_until[place] or @is_visited[@at_place(place, step)] { return }
-  @is_visited[@at_place(place, step)] = true
+fn Schedule.visit(edit self, place: Size, step: Size, change: Change, next: Size) {
+  var until = step + 1
+  while until < @steps and @staying[@at_place(place, until - 1)] > 0 { until += 1 }
+  @found_until[place] = until
   depth = if @visits.is_empty() { 0 } else { @visits[next].depth + 1 }
-  @frontier.push((depth + steering * @distances[place], @visits.size), (a, b) => a.0 < b.0)
-  @visits.push(Visit { place, step, change, next, depth })
+  priority = depth + steering * @distances[place]
+  @frontier.push(Lead { priority, at: @visits.size, until }, (a, b) => a < b)
+  @visits.push(Visit { place, step, until, change, next, depth })
+}
+
+// Visits each neighbor from which the lead's place can be reached in time, at the latest step that
+// will do, unless that's been found already.
+fn Schedule.follow_up(edit self, lead: Lead) {
+  Lead { priority, at, until } = lead
+  place = @visits[at].place
+  since = max(until - steps_per_turn, @spent_until[place])
+  if since > @spent_until[place] {
+    @frontier.push(Lead { priority: priority + 1, at, until: since }, (a, b) => a < b)
+  }
+
+  for index in 0..@network.entering[place].size {
+    id = @network.entering[place][index]
+    way = @network.ways[id]
+    earliest = max(@found_until[way.from], since - way.travel_steps)
+    for start in reverse earliest..until - way.travel_steps {
+      if @walking[@at_way(id, start)] < way.capacity {
+        @visit(way.from, start, :walk(id), at)
+        break
+      }
+    }
+  }
+
+  for index in 0..@network.leaving[place].size {
+    id = @network.leaving[place][index]
+    way = @network.ways[id]
+    earliest = max(@found_until[way.to] - way.travel_steps, since)
+    for start in reverse earliest..until {
+      if @walking[@at_way(id, start)] > 0 {
+        @visit(way.to, start + way.travel_steps, :cancel_walk(id), at)
+        break
+      }
+    }
+  }
 }
 
 fn Schedule.measure_distances(edit self) {
@@ -93,79 +141,64 @@ fn Schedule.measure_distances(edit self) {
 // Searches back from the exit in the newest step for a place where someone has no route yet, and
 // returns that visit's position.
 fn Schedule.search(edit self, exit: Size) -> Size? {
-  for visit in @visits { @is_visited[@at_place(visit.place, visit.step)] = false }
+  if @spent_until[exit] == @steps { return none }
+
+  for visit in @visits { @found_until[visit.place] = @spent_until[visit.place] }
   @visits_since_measuring += @visits.size
   if @distances.is_empty() or @visits_since_measuring > @place_count { @measure_distances() }
   @visits.clear()
   @frontier.clear()
-  @visit(exit, @steps - 1, :wait, 0)
+  @visit(exit, @steps - 1, :come_up, 0)
 
-  while @frontier.pop((a, b) => a.0 < b.0) is some((_, at)) {
-    Visit { place, step, .. } = @visits[at]
-    if @without_route(place) > 0 { return at }
+  while @frontier.pop((a, b) => a < b) is some(lead) {
+    Visit { place, until, .. } = @visits[lead.at]
+    if @without_route(place) > 0 { return lead.at }
 
-    for index in 0..@network.entering[place].size {
-      id = @network.entering[place][index]
-      way = @network.ways[id]
-      start = step - way.travel_steps
-      if start >= 0 and @walking[@at_way(id, start)] < way.capacity {
-        @visit(way.from, start, :walk(id), at)
-      }
-    }
-
-    @visit(place, step - 1, :wait, at)
-    if @staying[@at_place(place, step)] > 0 { @visit(place, step + 1, :cancel_wait, at) }
-    for index in 0..@network.leaving[place].size {
-      id = @network.leaving[place][index]
-      way = @network.ways[id]
-      if @walking[@at_way(id, step)] > 0 {
-        @visit(way.to, step + way.travel_steps, :cancel_walk(id), at)
-      }
-    }
+    // Otherwise a newer visit to the place covers this one's steps too.
+    if until == @found_until[place] { @follow_up(lead) }
   }
 
-  for visit in @visits {
-    @spent_until[visit.place] = max(@spent_until[visit.place], visit.step + 1)
-  }
-
+  for visit in @visits { @spent_until[visit.place] = @found_until[visit.place] }
   none
 }
 
-// How many people the visit's change can carry. There's no limit on waiting.
-fn Schedule.room(self, visit: Visit) -> Int? {
-  next = @visits[visit.next]
-  match visit.change {
-    :wait => none
-    :cancel_wait => @staying[@at_place(next.place, next.step)]
-    :walk(id) => @network.ways[id].capacity - @walking[@at_way(id, visit.step)]
-    :cancel_walk(id) => @walking[@at_way(id, next.step)]
-  }
-}
+// The path from this visit to the exit, as each visit and the step in which the path gets to it. It
+// takes up people who would have stayed to the end, and so begins after the newest step.
+fn Schedule.path_from(self, first: Size) -> List<(Visit, Size)> {
+  var path = List<(Visit, Size)>(), visit = @visits[first], arrival = @steps
+  loop {
+    path.push((visit, arrival))
+    arrival = match visit.change {
+      :come_up => return path
+      :walk(id) => visit.step + @network.ways[id].travel_steps
+      :cancel_walk(id) => visit.step - @network.ways[id].travel_steps
+    }
 
-fn Schedule.apply(edit self, visit: Visit, people: Int) {
-  next = @visits[visit.next]
-  match visit.change {
-    :wait => @staying[@at_place(visit.place, visit.step)] += people
-    :cancel_wait => @staying[@at_place(next.place, next.step)] -= people
-    :walk(id) => @walking[@at_way(id, visit.step)] += people
-    :cancel_walk(id) => @walking[@at_way(id, next.step)] -= people
+    visit = @visits[visit.next]
   }
 }
 
 // Sends as many as fit along the path from this visit to the exit, and returns how many that is.
 fn Schedule.augment(edit self, first: Size) -> Int {
-  start = @visits[first]
-  var people = @without_route(start.place), at = first
-  while at > 0 {
-    if @room(@visits[at]) is some(room) { people = min(people, room) }
-    at = @visits[at].next
+  path = @path_from(first)
+  var people = @without_route(@visits[first].place)
+  for (Visit { place, step, change, .. }, arrival) in path {
+    for skipped in step..arrival { people = min(people, @staying[@at_place(place, skipped)]) }
+    people = match change {
+      :come_up => people
+      :walk(id) => min(people, @network.ways[id].capacity - @walking[@at_way(id, step)])
+      :cancel_walk(id) => min(people, @walking[@at_way(id, step - @network.ways[id].travel_steps)])
+    }
   }
 
-  for step in start.step..@steps { @staying[@at_place(start.place, step)] -= people }
-  at = first
-  while at > 0 {
-    @apply(@visits[at], people)
-    at = @visits[at].next
+  for (Visit { place, step, change, .. }, arrival) in path {
+    for skipped in step..arrival { @staying[@at_place(place, skipped)] -= people }
+    for waited in arrival..step { @staying[@at_place(place, waited)] += people }
+    match change {
+      :come_up => {}
+      :walk(id) => @walking[@at_way(id, step)] += people
+      :cancel_walk(id) => @walking[@at_way(id, step - @network.ways[id].travel_steps)] -= people
+    }
   }
 
   people
@@ -225,6 +258,7 @@ pub fn solve(district: District, max_steps: Int) -> Evacuation {
     network: Network.of(district),
     place_count: district.places.size,
     spent_until: List.filled(district.places.size, 0),
+    found_until: List.filled(district.places.size, 0),
   }
 
   var underground = 0

@@ -1,4 +1,5 @@
 import graph
+import ./district { Passage, Place }
 import ./plan
 import ./samples
 
@@ -40,6 +41,15 @@ test "at every step, as many are out as in the textbook model" (seed: u64) {
 
   // Whoever is cut off wouldn't get out with time for the longest walk, either.
   expect evacuation.reached == most_people_out(district, evacuation.steps() + 5 * 8)
+}
+
+// `solve` panics unless its cuts show that the flow is the quickest.
+test "finds the quickest flow when walks and queues outlast a search's turn" (seed: u64) {
+  var district = samples.tangle(seed, 8)
+  district.places = district.places.map(place => Place { ..place, people: place.people * 10 })
+  district.passages =
+    district.passages.map(passage => Passage { ..passage, length: passage.length * 30 })
+  expect solve(district, 10_000).reached == 10 * solve(samples.tangle(seed, 8), 1000).reached
 }
 
 test "nobody meets anyone head on" (seed: u64) {
