@@ -79,3 +79,32 @@ test "a crowd is sent past narrow stairs, and an empty corner gets the shortest 
 
   expect search(district).at == [Sign { passage: 1, to: 3 }, Sign { passage: 3, to: 0 }, none, none]
 }
+
+// The plan's lines for a wide corridor from the hall, with a junction every metre, that ends in
+// stairs.
+fn arcade(name: Str, junctions: Int, stairs_width: Int, exit: Str) -> Text {
+  var lines = "", last = "hall"
+  for at in 0..junctions {
+    next = "{name}-{at}"
+    lines.add("junction {next}\ncorridor {next} {last} {next} length=1 width=20\n")
+    last = next
+  }
+
+  "{lines}stairs {name} {last} {exit} length=1 width={stairs_width}\n"
+}
+
+fn hall_with(people: Int, arcades: Str) -> District {
+  plan.parse("""
+    step 1
+    walking stairs speed=1 density=1
+    area hall people={people}
+    exit north
+    exit south
+    {arcades}
+    """)
+}
+
+test "a crowd is sent down a long corridor to wide stairs, though all its signs pointed back" {
+  district = hall_with(400, arcade("near", 0, 1, "north") + arcade("far", 120, 10, "south"))
+  expect steps_with(district, search(district)) == 121 + 400 / 10
+}
