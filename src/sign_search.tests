@@ -1,3 +1,4 @@
+import random
 import ./network { Network }
 import ./plan
 import ./quickest
@@ -107,4 +108,19 @@ fn hall_with(people: Int, arcades: Str) -> District {
 test "a crowd is sent down a long corridor to wide stairs, though all its signs pointed back" {
   district = hall_with(400, arcade("near", 0, 1, "north") + arcade("far", 120, 10, "south"))
   expect steps_with(district, search(district)) == 121 + 400 / 10
+}
+
+test "a crowd is sent down the quickest of its corridors, however long" (seed: u64) {
+  var rng = random.new(seed), lines = "", times = List<Int>()
+  for at in 0..rng.between(2, 3) {
+    junctions = rng.between(0, if at == 0 { 5 } else { 150 })
+    stairs_width = rng.between(1, 5)
+    lines.add(
+      arcade("a{at}", junctions, stairs_width, if rng.chance(0.5) { "north" } else { "south" })
+    )
+    times.push(junctions + 1 + 400.ceil_div(stairs_width))
+  }
+
+  district = hall_with(400, lines)
+  expect steps_with(district, search(district)) == times.min()
 }
