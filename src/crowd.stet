@@ -1,6 +1,5 @@
 // How a crowd moves when everyone follows the signs. Each place has one way on, so the best that
 // anyone can do is to take it as soon as there's room.
-import graph
 import ./district { District }
 import ./evacuation { Evacuation, Move, audit }
 import ./network { Network, TooManySteps }
@@ -160,17 +159,5 @@ pub fn nearest_exit_signs(district: District) -> Signs {
   claim result.suit(district) and result.cover(district)
 
   network = Network.of(district)
-  backward = graph.Network.from_edges(
-    district.places.size,
-    network.ways.map(way => (Int(way.to), Int(way.from))),
-  ) else panic("each way joins two places")
-  var exits = List<Int>()
-  for at, place in district.places {
-    if place.is_exit { exits.push(at) }
-  }
-
-  paths = backward.shortest_paths(exits, network.ways.map(way => u32(way.travel_steps)))
-  signed_ways =
-    List.filled_by(district.places.size, place => paths.last_step(place).map(((_, id)) => Size(id)))
-  signs_along(district, network, signed_ways)
+  signs_along(district, network, network.shortest_ways_out())
 }

@@ -1,4 +1,5 @@
 // The district as the solvers see it: the directions in which people can really walk.
+import graph
 import ./district { District }
 import ./evacuation { Move }
 
@@ -10,13 +11,22 @@ pub fn Way.move(self, step: Size, people: Size) -> Move {
 }
 
 // `leaving` and `entering` list each place's ways, by their positions in `ways`.
-pub data Network { ways: List<Way>, leaving: List<List<Size>>, entering: List<List<Size>> }
+pub data Network {
+  ways: List<Way>,
+  leaving: List<List<Size>>,
+  entering: List<List<Size>>,
+  exits: List<Int>,
+}
 
 // The ways are in the order of their passages. None leaves an exit, or leads to a cut-off place.
 pub fn Network.of(district: District) -> Network {
   has_way_out = district.has_way_out()
   no_ways = List.filled(district.places.size, List<Size>())
-  var network = Network { ways: [], leaving: no_ways, entering: no_ways }
+  var network = Network { ways: [], leaving: no_ways, entering: no_ways, exits: [] }
+  for at, place in district.places {
+    if place.is_exit { network.exits.push(at) }
+  }
+
   for at, passage in district.passages {
     for (from, to) in [(passage.from, passage.to), (passage.to, passage.from)] {
       if not passage.leads(from, to) or district.places[from].is_exit or not has_way_out[to] {
@@ -36,6 +46,20 @@ pub fn Network.of(district: District) -> Network {
   }
 
   network
+}
+
+// For each place, the way that begins its shortest walk to an exit, if it has a walk that doesn't
+// pass the place to avoid.
+pub fn Network.shortest_ways_out(self, avoiding: Size? = none) -> List<Size?> {
+  ids = List.filled_by(@ways.size, id => Size(id)).filter(id => @ways[id].from != avoiding)
+  backward = graph.Network.from_edges(
+    @leaving.size,
+    ids.map(id => (Int(@ways[id].to), Int(@ways[id].from))),
+  ) else panic("each way joins two places")
+
+  // allow(slow-guard): checking the exits costs less than the search does
+  paths = backward.shortest_paths(@exits, ids.map(id => u32(@ways[id].travel_steps)))
+  List.filled_by(@leaving.size, place => paths.last_step(place).map(((_, edge)) => ids[edge]))
 }
 
 // The ways that a place's sign could point along, or nothing if it has only one. A way into a dead

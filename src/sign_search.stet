@@ -2,7 +2,7 @@
 // simulated annealing from the nearest-exit signs, and it never returns worse ones than those.
 import parallel
 import random
-import ./crowd { Crowd }
+import ./crowd { Crowd, Undo }
 import ./district { District }
 import ./signs { Signs }
 
@@ -36,12 +36,9 @@ fn Arrivals.of(flow: [Int]) -> Arrivals {
   arrivals
 }
 
-fn Search.new(district: District, take start: Crowd) -> Search {
+fn Search.new(take start: Crowd) -> Search {
   var exits = Map<Size, Arrivals>()
-  for at, place in district.places {
-    if place.is_exit { exits[at] = Arrivals.of(start.flows[at]) }
-  }
-
+  for exit in start.network.exits { exits[exit] = Arrivals.of(start.flows[exit]) }
   Search { crowd: start, exits }
 }
 
@@ -61,37 +58,61 @@ fn Search.lateness(self) -> F64 {
   lateness
 }
 
-// Where someone comes up who takes a way and then follows the signs, and how long the walk is.
+// Where someone comes up who follows the signs, and how long the walk is.
 type Walk { exit: Size, steps: Int }
 
-// It's none if the signs lead back to where the way begins.
-fn Search.walk_by(self, id: Size) -> Walk? {
-  first = @crowd.network.ways[id]
-  var place = first.to, steps = Int(first.travel_steps)
-  while @crowd.signed_ways[place] is some(next) {
-    if place == first.from { return none }
-    steps += @crowd.network.ways[next].travel_steps
-    place = @crowd.network.ways[next].to
+fn Search.walk_from(self, start: Size) -> Walk {
+  var place = start, steps = 0
+  while @crowd.signed_ways[place] is some(id) {
+    steps += @crowd.network.ways[id].travel_steps
+    place = @crowd.network.ways[id].to
   }
 
   Walk { exit: place, steps }
 }
 
-// Turns a sign to point along this way, and keeps it so if `should_keep` agrees. That's given the
-// search as it would be, and how many steps shorter the walk from the sign would be.
-fn Search.try_turn(edit self, id: Size, should_keep: fn(Search, Int) -> Bool) -> Bool {
-  old_id = @crowd.signed_ways[@crowd.network.ways[id].from] else panic("a way begins at a sign")
-  if id == old_id { return false }
-  new_walk = @walk_by(id) else return false
-  old_walk = @walk_by(old_id) else panic("the signs never circle")
-  undo = @crowd.turn_sign(id) else return false
+// Whether someone who takes this way, and then follows the signs, comes to the place.
+fn Search.leads_to(self, id: Size, place: Size) -> Bool {
+  var here = @crowd.network.ways[id].to
+  while here != place { here = @crowd.next_place(here) else return false }
+  true
+}
 
-  exits = [old_walk.exit, new_walk.exit]
-  before = [@exits[exits[0]], @exits[exits[1]]]
-  for exit in exits { @exits[exit] = Arrivals.of(@crowd.flows[exit]) }
-  if should_keep(self, old_walk.steps - new_walk.steps) { return true }
+// The ways to point signs along, so that one can point along `first` without making a circle. If
+// the signs beyond it lead back, the detour takes the shortest walk out until it meets some that
+// don't. It's none if every walk out leads back.
+fn Search.detour(self, first: Size) -> List<Size>? {
+  start = @crowd.network.ways[first].from
+  var detour: List<Size> = [first], id = first
+  if not @leads_to(id, start) { return detour }
 
-  @crowd.turn_back(undo)
+  ways_out = @crowd.network.shortest_ways_out(avoiding: start)
+  while @leads_to(id, start) {
+    id = try ways_out[@crowd.network.ways[id].to]
+    detour.push(id)
+  }
+
+  detour
+}
+
+// Turns the signs along a detour, and keeps them so if `should_keep` agrees. That's given the
+// search as it would be.
+fn Search.try_turns(edit self, detour: [Size], should_keep: fn(Search) -> Bool) -> Bool {
+  start = @crowd.network.ways[detour[0]].from
+  if @crowd.signed_ways[start] == detour[0] { return false }
+  exits =
+    [start, @crowd.network.ways[detour[detour.size - 1]].to].map(place => @walk_from(place).exit)
+  before = exits.map(exit => @exits[exit])
+
+  // Turning the last sign first means that they never lead in a circle.
+  var undos = List<Undo>()
+  for id in reverse detour { undos.push(@crowd.turn_sign(id) else break) }
+  if undos.size == detour.size {
+    for exit in exits { @exits[exit] = Arrivals.of(@crowd.flows[exit]) }
+    if should_keep(self) { return true }
+  }
+
+  while undos.pop() is some(undo) { @crowd.turn_back(undo) }
   for at, exit in exits { @exits[exit] = before[at] }
   false
 }
@@ -107,7 +128,8 @@ fn Search.anneal(edit self, choices: [Size], run: Size) -> List<Size?> {
     cooling = (last_temperature / first_temperature).pow(F64(trial) / F64(trials))
     tolerated = @lateness() * (1.0 - first_temperature * cooling * (1.0 - rng.float()).ln())
     id = choices[rng.below(choices.size)]
-    if @try_turn(id, (turned, _) => turned.lateness() <= tolerated) and @score() < best_score {
+    if @leads_to(id, @crowd.network.ways[id].from) { continue }
+    if @try_turns([id], turned => turned.lateness() <= tolerated) and @score() < best_score {
       (best, best_score) = (@crowd.signed_ways, @score())
     }
   }
@@ -115,15 +137,18 @@ fn Search.anneal(edit self, choices: [Size], run: Size) -> List<Size?> {
   best
 }
 
-// Turns signs for as long as one turn improves the score, or shortens a walk at no cost. The second
-// straightens the signs that nobody passes, which annealing leaves pointing anywhere.
+// Turns signs for as long as one detour improves the score, or shortens a walk at no cost. The
+// second straightens the signs that nobody passes, which annealing leaves pointing anywhere.
+// Annealing seldom finds a long detour itself, as none of its turns helps until all are made.
 fn Search.polish(edit self, choices: [Size]) {
   var has_improved = true
   while has_improved {
     has_improved = false
     for id in choices {
-      before = @score()
-      if @try_turn(id, (turned, shortening) => (turned.score(), 0) < (before, shortening)) {
+      place = @crowd.network.ways[id].from
+      detour = @detour(id) else continue
+      before = (@score(), @walk_from(place).steps)
+      if @try_turns(detour, turned => (turned.score(), turned.walk_from(place).steps) < before) {
         has_improved = true
       }
     }
@@ -143,9 +168,9 @@ pub fn improve(district: District, start: Signs, max_steps: Int) -> Signs {
   if choices.is_empty() { return start }
 
   results = parallel.map(List.filled_by(first_temperatures.size, run => Size(run)), run => {
-    var search = Search.new(district, first)
+    var search = Search.new(first)
     best = crowd.signs_along(district, network, search.anneal(choices, run))
-    search = Search.new(district, Crowd.new(district, best, max_steps))
+    search = Search.new(Crowd.new(district, best, max_steps))
     search.polish(choices)
     (search.score(), search.crowd.signed_ways)
   })
