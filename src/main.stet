@@ -55,6 +55,15 @@ fn full_report(district: District, options: Options) -> Text {
     }
   }
 
+  // The counts at each exit are those of the flows that were timed.
+  claim before report.exits(_, rows) { report.times(_, rows) returned _ }
+
+  // The stairs are ranked, and their savings given, against the quickest flow.
+  claim before widening.rank(_, now, _) { is_real(district, now) and is_quickest(district, now) }
+  claim before report.stairs_to_widen(_, now, _, _) {
+    is_real(district, now) and is_quickest(district, now)
+  }
+
   // The time given away is measured from the quickest flow, and is never less than nothing.
   claim before report.given_away(_, best, other) {
     is_real(district, best) and is_quickest(district, best) and 0 < best.steps() <= other.steps()
@@ -102,6 +111,17 @@ fn full_report(district: District, options: Options) -> Text {
 
 fn answer(plan_bytes: [u8], options: Options) -> Text {
   claim before listings.moves(district, evacuation) { is_real(district, evacuation) }
+
+  // A listing shows the flow that was asked for.
+  claim before listings.moves(district, evacuation) {
+    if options.show == :quickest {
+      is_quickest(district, evacuation)
+    } else {
+      any sign_search.improve(_, _, _) returned signs {
+        is_what_signs_give(signs, district, evacuation)
+      }
+    }
+  }
 
   // Nobody enters a passage that --close names, in any flow that's listed or timed.
   claim before listings.moves(district, evacuation) {
