@@ -1,9 +1,13 @@
 # Notes
 
 ## Open questions
-- **Is a junction ever too full to wait in?** SPEC.md gives capacities only to passages, so any number may queue at any place. A real crush at the foot of the stairs would be slower.
-- **What about an open passage whose capacity rounds down to nobody?** The plan is refused, with advice to use a longer step or to close the passage. Otherwise people would be called cut off because of rounding alone.
-- **Which time should widening shorten?** Stairs are ranked by the quickest time, and not by the signed one, since the signs would be planned again after any building work.
+- **Is a junction ever too full to wait in?** SPEC.md gives capacities only to passages, so any number may queue at any place. A real crush at the foot of the stairs would be slower. In the example, the proposed signs queue 725 people at north-west, and the report doesn't warn of it.
+- **What about an open passage whose capacity rounds down to nobody?** The plan is refused, with advice to use a longer step or to mark the passage closed, even if `--close` names it. Otherwise people would be called cut off because of rounding alone.
+- **Which time should widening shorten?** Stairs are ranked by the quickest time, and not by the signed one, since the signs would be planned again after any building work. The two can differ: in the example, four flights tie at 0:15, but only A1 also shortens the signed time.
+- **Should the report warn when rounding costs much?** Capacities are rounded down in every step, so a shorter step can be less exact. The example clears in 5:25 with steps of 5 s, and in over 6:00 with steps of 1 s (once bar-steps is wide enough to allow those). There's no warning.
+- **How close to the best must the signs be?** The search can miss better ones, and then overstates the time given away. On about 1 in 50 random grids with a few large crowds, closing an exit gave quicker signs, by 5 to 25%. A longer search would find more of them.
+- **Which exit is nearest, in a tie?** Walks are compared in whole steps, so stairs of 7 m and 9 m can tie, and the order of the plan's lines then decides. That can change the row "Nearest-exit signs" a lot. Comparing exact walking times would settle most ties.
+- **Is a plan with nobody in it a mistake?** Even an empty file gets a head count of 0 and exit code 0. Refusing it would catch a failed export.
 
 ## Rules that must always hold
 1. Every person is counted exactly once, as reaching an exit or as cut off.
@@ -27,4 +31,4 @@
 - Among signs with the same clearing time, the search prefers the least total time, and then shorter walks. It never proposes slower signs than those to the nearest exit.
 - Each flight of stairs is widened alone. They're ranked by the clearing time saved, then by the average time saved, and then by their order in the plan. Those that save nobody any time aren't listed.
 - `--max-steps` also applies to the nearest-exit signs, from which the search starts.
-- In the CSV listings, steps count from 1.
+- In the CSV listings, steps count from 1. A name that a spreadsheet would run as a formula, such as `-1F`, gets a `'` before it. There's no byte-order mark, so Excel has to be told that they're UTF-8.
