@@ -221,6 +221,14 @@ test "says what's wrong with a plan" with scenarios {
   })
 }
 
+const no_area = "the plan has no area line, so it doesn't say where anyone is"
+
+test "refuses an export that stopped before its first area" with scenarios {
+  with_tool(() => {
+    expect run_command("-", input: "# exported 9 January\nstep 5\nexit A1\n") == refusal(1, no_area)
+  })
+}
+
 test "a plan whose lines end in CR alone is read to its end" with scenarios {
   with_tool(() => {
     expect run_command("-", input: "# Level B1\n{small_plan}".replace("\n", "\r"))
