@@ -229,6 +229,36 @@ test "refuses an export that stopped before its first area" with scenarios {
   })
 }
 
+table Part   | line: Str {
+  comment    | "# area hall people=9"
+  step       | "step 5"
+  walking    | "walking stairs speed=0.5"
+  junction   | "junction area"
+  exit       | "exit street"
+  stairs     | "junction foot\nexit top\nstairs up foot top length=9 width=2"
+  empty_area | "area store people=0"
+  area       | "area hall people=9"
+}
+
+test "whatever part of a plan is left, it's accepted just when it has an area" (
+  parts: Set<Part>,
+  show: Show,
+) with scenarios {
+  input = parts.keys().map(part => part.line).join("\n")
+  with_tool(() => {
+    run = run_command("- --show {show.name}", input: input)
+    if parts.has(:area) or parts.has(:empty_area) {
+      expect run.exit_code == 0 and not run.stdout.is_empty()
+    } else {
+      expect run == refusal(1, no_area)
+    }
+
+    // A mistake on a line comes first, even on a passage's, which is read last.
+    expect run_command("- --show {show.name}", input: "stairs lost\n{input}")
+      == refusal(1, "line 1: this stairs line needs a name and the two places that it joins")
+  })
+}
+
 test "a plan whose lines end in CR alone is read to its end" with scenarios {
   with_tool(() => {
     expect run_command("-", input: "# Level B1\n{small_plan}".replace("\n", "\r"))
