@@ -7,7 +7,6 @@
 - **Should the report warn when rounding costs much?** Capacities are rounded down in every step, so a shorter step can be less exact. The example clears in 5:25 with steps of 5 s, and in over 6:00 with steps of 1 s (once bar-steps is wide enough to allow those). There's no warning.
 - **How close to the best must the signs be?** The search can miss better ones, and then overstates the time given away. On about 1 in 50 random grids with a few large crowds, closing an exit gave quicker signs, by 5 to 25%. A longer search would find more of them.
 - **Which exit is nearest, in a tie?** Walks are compared in whole steps, so stairs of 7 m and 9 m can tie, and the order of the plan's lines then decides. That can change the row "Nearest-exit signs" a lot. Comparing exact walking times would settle most ties.
-- **Is a plan with nobody in it a mistake?** Even an empty file gets a head count of 0 and exit code 0. Refusing it would catch a failed export.
 
 ## Rules that must always hold
 1. Every person is counted exactly once, as reaching an exit or as cut off.
@@ -22,6 +21,7 @@
 ## Other rules
 - Measures run from 0.001 to 10,000 with at most three decimals, a step is 1 to 10,000 whole seconds, and an area holds at most a billion people. These ranges only keep the arithmetic exact.
 - A line of a plan, and so a comment, ends at LF, CR LF, a lone CR or any other of Unicode's line endings.
+- A plan with no `area` line is refused after any mistake on its lines, and before any wrong name in `--close`.
 - Places and passages have separate names, so an exit and its stairs may share one. A passage can't join a place to itself.
 - An exit is the street. It holds any number, and nobody goes back down from it.
 - An area with several passages gets a sign, as a junction does. The report leaves out the sign at a place with only one passage.

@@ -32,6 +32,7 @@ Options is cli.Cli {
 
 type Show = report | passages | quickest | signed
 type NotUtf8 {}
+type NoArea {}
 
 // The evacuation can be walked in this district, and its counts and times are those of its moves.
 spec fn is_real(district: District, evacuation: Evacuation) -> Bool {
@@ -134,7 +135,9 @@ fn answer(plan_bytes: [u8], options: Options) -> Text {
     }
   }
 
-  district = plan.parse(plan_bytes.utf8() else fail NotUtf8 {}).with_closed(options.close)
+  planned = plan.parse(plan_bytes.utf8() else fail NotUtf8 {})
+  if not planned.places.any(place => place.is_area) { fail NoArea {} }
+  district = planned.with_closed(options.close)
   match options.show {
     :report => full_report(district, options)
     :passages => listings.passages(district)
@@ -170,6 +173,7 @@ fn main() -> u8 {
     return match e {
       NotUtf8(_) => complain(1, "the plan has to be saved as UTF-8")
       plan.Mistake(mistake) => complain(1, "line {mistake.line_number}: {mistake.message}")
+      NoArea(_) => complain(1, "the plan has no area line, so it doesn't say where anyone is")
       UnknownPassage(passage) => complain(2, "--close: no passage is named '{passage.name}'")
       widening.TooWide(wide) => complain(2, "--widen would make '{wide.stairs}' over 10000 m wide")
       TooManySteps(cause) => complain(1, too_many_steps(cause, options.max_steps))

@@ -105,9 +105,10 @@ fn Draft.read_walking(edit self, edit line: Line) {
 fn Draft.read_place(edit self, edit line: Line) {
   name = line.word("a name")
   if @place_numbers.has(name) { fail line.mistake("there's already a place named '{name}'") }
-  people = if line.keyword == "area" { line.people() } else { 0 }
+  is_area = line.keyword == "area"
+  people = if is_area { line.people() } else { 0 }
   @place_numbers[name] = @places.size
-  @places.push(Place { name, people, is_exit: line.keyword == "exit" })
+  @places.push(Place { name, people, is_area, is_exit: line.keyword == "exit" })
 }
 
 fn Draft.read_end(self, edit line: Line) -> Size {

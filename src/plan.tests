@@ -14,7 +14,7 @@ test "reads every kind of line" {
   expect parse(every_kind_of_line) == District {
     step: 10,
     places: [
-      Place { name: "shop", people: 40 },
+      Place { name: "shop", people: 40, is_area: true },
       Place { name: "hall" },
       Place { name: "A1", is_exit: true },
     ],
@@ -58,7 +58,7 @@ test "a walking line keeps its own kind's usual value for what it leaves out" {
 
 test "accepts a byte-order mark, CR LF, tabs and full-width spaces" {
   expect parse("\u{feff}area\u{3000}店\tpeople=3\r\n")
-    == District { step: 5, places: [Place { name: "店", people: 3 }], passages: [] }
+    == District { step: 5, places: [Place { name: "店", people: 3, is_area: true }], passages: [] }
 }
 
 // Everything that Unicode counts as the end of a line.
@@ -77,7 +77,7 @@ test "every line counts, however it and the comments around it end" (lines: List
   var text = "", places = List<Place>()
   for at, (ending, has_comment) in lines {
     text.add("area a{at} people=1{if has_comment { " # a note" } else { "" }}{ending.text}")
-    places.push(Place { name: "a{at}", people: 1 })
+    places.push(Place { name: "a{at}", people: 1, is_area: true })
   }
 
   expect parse(text).places == places

@@ -15,7 +15,7 @@ pub fn tangle(seed: u64, max_places: Int) -> District {
   for at in 0..size {
     is_exit = at < exit_count
     people = if is_exit or rng.chance(0.3) { 0 } else { rng.between(1, 30) }
-    places.push(Place { name: "p{at}", people, is_exit })
+    places.push(Place { name: "p{at}", people, is_area: not is_exit, is_exit })
   }
 
   rng.shuffle(edit places)
