@@ -1,5 +1,5 @@
 // A plain model of people who follow the printed signs, written from README.md alone. It calls none
-// of the program's functions, and only suits districts that have the samples' unit pace.
+// of the program's functions, and its times in steps only suit the samples' unit pace.
 import ./district { District, Passage }
 
 pub fn plan_text(district: District) -> Text {
@@ -50,6 +50,29 @@ pub fn places_with_a_way_out(district: District) -> Set<Size> {
   }
 
   found
+}
+
+pub data Walk { milliseconds: Int, first_passage: Size }
+
+// Tries every walk to the street from the last of these places that avoids the others. Of equally
+// short ones, it returns the one whose passage is first in the plan.
+pub fn shortest_walk(district: District, passed: [Size]) -> Walk? {
+  place = passed[passed.size - 1]
+  if district.places[place].is_exit { return none }
+
+  var walks = List<Walk>()
+  for first_passage, passage in district.passages {
+    next = far_end(passage, place) else continue
+    if passed.has(next) { continue }
+    var milliseconds = (1000 * passage.length.units).ceil_div(passage.pace.speed.units)
+    if not district.places[next].is_exit {
+      milliseconds += (shortest_walk(district, copy passed + [next]) else continue).milliseconds
+    }
+
+    walks.push(Walk { milliseconds, first_passage })
+  }
+
+  walks.min_by(walk => (walk.milliseconds, walk.first_passage))
 }
 
 // Where one person comes up, and the second at which that step ends.
