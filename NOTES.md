@@ -6,7 +6,6 @@
 - **Which time should widening shorten?** Stairs are ranked by the quickest time, and not by the signed one, since the signs would be planned again after any building work. The two can differ: in the example, four flights tie at 0:15, but only A1 also shortens the signed time.
 - **Should the report warn when rounding costs much?** Capacities are rounded down in every step, so a shorter step can be less exact. The example clears in 5:25 with steps of 5 s, and in over 6:00 with steps of 1 s (once bar-steps is wide enough to allow those). There's no warning.
 - **How close to the best must the signs be?** The search can miss better ones, and then overstates the time given away. On about 1 in 50 random grids with a few large crowds, closing an exit gave quicker signs, by 5 to 25%. A longer search would find more of them.
-- **Which exit is nearest, in a tie?** Walks are compared in whole steps, so stairs of 7 m and 9 m can tie, and the order of the plan's lines then decides. That can change the row "Nearest-exit signs" a lot. Comparing exact walking times would settle most ties.
 
 ## Rules that must always hold
 1. Every person is counted exactly once, as reaching an exit or as cut off.
@@ -17,6 +16,7 @@
 6. Rounding never makes a passage look wider or shorter than it is.
 7. The flow behind "Proposed signs" keeps to the printed signs, and takes no longer than they need.
 8. Every time that's printed is that of a flow's moves.
+9. From every place, the nearest-exit signs lead along a shortest walk to the street, and they're the same signs whatever the step.
 
 ## Other rules
 - Measures run from 0.001 to 10,000 with at most three decimals, a step is 1 to 10,000 whole seconds, and an area holds at most a billion people. These ranges only keep the arithmetic exact.

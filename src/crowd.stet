@@ -153,11 +153,3 @@ pub fn signs_along(district: District, network: Network, signed_ways: [Size?]) -
 
   Signs.of(district, proposed) else panic("the proposed signs failed their check")
 }
-
-// Signs that show the shortest walk to the street, and take no account of queues.
-pub fn nearest_exit_signs(district: District) -> Signs {
-  claim result.suit(district) and result.cover(district)
-
-  network = Network.of(district)
-  signs_along(district, network, network.shortest_ways_out())
-}

@@ -51,6 +51,16 @@ pub fn Passage.travel_steps(self, step: Seconds) -> Size {
   @length.units.ceil_div(@pace.speed.units * step)
 }
 
+// How long it takes to walk from one end to the other, whatever the step.
+pub fn Passage.milliseconds(self) -> Size {
+  // It's length ÷ speed, rounded up.
+  claim result * @pace.speed.units >= 1000 * @length.units
+  claim (result - 1) * @pace.speed.units < 1000 * @length.units
+  claim result >= 1
+
+  (1000 * @length.units).ceil_div(@pace.speed.units)
+}
+
 pub fn Passage.leads(self, from: Int, to: Int) -> Bool {
   claim if @is_closed { not result }
   claim if result and @is_one_way { from == @from and to == @to }

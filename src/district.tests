@@ -15,6 +15,8 @@ test "a capacity is rounded down, and a travel time up" {
   expect stairs.capacity(5) == 10     // from 10.8
   expect stairs.travel_steps(5) == 4  // exactly
   expect Passage { ..stairs, length: 9.001 }.travel_steps(5) == 5
+  expect stairs.milliseconds() == 20_000
+  expect Passage { ..stairs, length: 9.001 }.milliseconds() == 20_003  // from 20,002.2
   expect Passage { ..stairs, width: 1.111 }.capacity(1) == 0
 }
 

@@ -7,6 +7,7 @@ import ./cut { is_quickest }
 import ./district { District, Measure, UnknownPassage }
 import ./evacuation { Evacuation }
 import ./listings
+import ./nearest_exit { nearest_exit_signs }
 import ./network { TooManySteps }
 import ./plan
 import ./quickest
@@ -88,7 +89,7 @@ fn full_report(district: District, options: Options) -> Text {
   head_count = report.head_count(district, fastest)
   if fastest.reached == 0 { return head_count }
 
-  nearest_signs = crowd.nearest_exit_signs(district)
+  nearest_signs = nearest_exit_signs(district)
   proposed_signs = sign_search.improve(district, nearest_signs, options.max_steps)
   nearest = crowd.follow(district, nearest_signs, options.max_steps)
   signed = crowd.follow(district, proposed_signs, options.max_steps)
@@ -143,7 +144,7 @@ fn answer(plan_bytes: [u8], options: Options) -> Text {
     :passages => listings.passages(district)
     :quickest => listings.moves(district, quickest.solve(district, options.max_steps))
     :signed => {
-      signs = sign_search.improve(district, crowd.nearest_exit_signs(district), options.max_steps)
+      signs = sign_search.improve(district, nearest_exit_signs(district), options.max_steps)
       listings.moves(district, crowd.follow(district, signs, options.max_steps))
     }
   }

@@ -48,9 +48,9 @@ pub fn Network.of(district: District) -> Network {
   network
 }
 
-// For each place, the way that begins its shortest walk to an exit, if it has a walk that doesn't
-// pass the place to avoid.
-pub fn Network.shortest_ways_out(self, avoiding: Size? = none) -> List<Size?> {
+// For each place, the way that begins its walk of fewest steps to an exit, if it has a walk that
+// doesn't pass the place to avoid.
+pub fn Network.shortest_ways_out(self, avoiding: Size) -> List<Size?> {
   ids = List.filled_by(@ways.size, id => Size(id)).filter(id => @ways[id].from != avoiding)
   backward = graph.Network.from_edges(
     @leaving.size,

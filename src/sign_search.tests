@@ -1,13 +1,12 @@
 import random
+import ./nearest_exit { nearest_exit_signs }
 import ./network { Network }
 import ./plan
 import ./quickest
 import ./samples
 import ./signs { Sign }
 
-fn search(district: District) -> Signs {
-  improve(district, crowd.nearest_exit_signs(district), 1000)
-}
+fn search(district: District) -> Signs { improve(district, nearest_exit_signs(district), 1000) }
 
 fn steps_with(district: District, signs: Signs) -> Int {
   crowd.follow(district, signs, 1000).steps()
@@ -41,7 +40,7 @@ test "its signs are between the quickest flow and the nearest-exit signs" (seed:
   district = samples.tangle(seed, 12)
   steps = steps_with(district, search(district))
   expect quickest.solve(district, 1000).steps() <= steps
-  expect steps <= steps_with(district, crowd.nearest_exit_signs(district))
+  expect steps <= steps_with(district, nearest_exit_signs(district))
 }
 
 test "turning one of its signs shortens neither the clearing time nor, in a tie, the total" (
@@ -60,7 +59,7 @@ test "turning one of its signs shortens neither the clearing time nor, in a tie,
 
 test "it passes over turns that would take more steps than it's allowed" (seed: u64) {
   district = samples.tangle(seed, 12)
-  nearest = crowd.nearest_exit_signs(district)
+  nearest = nearest_exit_signs(district)
   max_steps = steps_with(district, nearest)
   expect steps_with(district, improve(district, nearest, max_steps)) <= max_steps
 }
