@@ -82,6 +82,25 @@ pub data District { step: Seconds, places: List<Place>, passages: List<Passage> 
 
 pub fn District.people(self) -> Int { @places.sum(place => place.people) }
 
+const max_passages_if_small = 24
+
+// Whether there are few enough open passages to try all the signs. The only open passage of an
+// area, such as a shop's door, isn't counted.
+pub fn District.is_small(self) -> Bool {
+  open = @passages.filter(passage => not passage.is_closed)
+  var open_at = List.filled(@places.size, 0)
+  for passage in open {
+    open_at[passage.from] += 1
+    open_at[passage.to] += 1
+  }
+
+  doors = open.count(
+    passage => [passage.from, passage.to].any(end => @places[end].is_area and open_at[end] == 1)
+  )
+
+  open.size - doors <= max_passages_if_small
+}
+
 pub data UnknownPassage { name: Text }
 
 // The district as it would be if these passages were closed too, as by a fire.

@@ -1,3 +1,5 @@
+import ./plan
+
 fn corridor(from: Size, to: Size) -> Passage {
   Passage {
     name: "c",
@@ -52,4 +54,31 @@ test "closes every passage that's named, and leaves the rest as they were" {
   expect district.with_closed([]) == district and district.with_closed(["shut"]) == district
   expect district.with_closed(["a", "a"]).passages == [closed_a, b, shut, closed_a]
   expect district.with_closed(["a", "shop"]) fails UnknownPassage { name: "shop" }
+}
+
+// How many of these passages count toward a small district's 24, judging by the room that's left.
+fn counted(passages: [Str]) -> Int {
+  var text =
+    "area shop people=5\narea store people=0\njunction corner\njunction hall\nexit street\n"
+  for at, ends in passages { text.add("corridor c{at} {ends} length=1 width=1\n") }
+  var gates = 0
+  while plan.parse(text).is_small() {
+    gates += 1
+    text.add("corridor gate{gates} hall street length=1 width=1\n")
+  }
+
+  25 - gates
+}
+
+test "a small district has up to 24 open passages, besides any that's an area's only one" {
+  expect counted([]) == 0
+  expect counted(["hall street closed"]) == 0
+  expect counted(["shop hall", "hall store"]) == 0
+  expect counted(["shop street", "hall store one-way"]) == 0
+  expect counted(["shop store"]) == 0
+  expect counted(["shop hall", "shop street closed"]) == 0
+  expect counted(["corner hall"]) == 1
+  expect counted(["store shop", "shop hall"]) == 1
+  expect counted(["shop hall", "shop hall"]) == 2
+  expect counted(["shop hall", "street shop one-way"]) == 2
 }
