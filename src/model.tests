@@ -1,6 +1,7 @@
 // A plain model of people who follow the printed signs, written from README.md alone. It calls none
 // of the program's functions, and its times in steps only suit the samples' unit pace.
 import ./district { District, Passage }
+import ./signs { Sign }
 
 pub fn plan_text(district: District) -> Text {
   var text = "step {district.step}\n"
@@ -125,4 +126,84 @@ pub fn walk_out(district: District, signs: Map<Size, Passage>) -> Outcome {
   }
 
   Outcome { arrivals, moves }
+}
+
+// The clearing time, then everyone's times added up, and then their walks added up, all in steps.
+pub type Cost = (Int, Int, Int)
+
+// The least cost of any signs. It tries every passage from every place that anyone comes to.
+pub fn least_cost(district: District) -> Cost {
+  way_out = places_with_a_way_out(district)
+  var costs = List<Cost>()
+  var tried: List<List<Sign?>> = [List.filled(district.places.size, none)]
+  while tried.pop() is some(so_far) {
+    place = first_without_sign(district, way_out, so_far) else {
+      costs.push(cost_of(district, so_far))
+      continue
+    }
+
+    for at, passage in district.passages {
+      to = far_end(passage, place) else continue
+      if not way_out.has(to) or end_of_signs(so_far, to) == place { continue }
+      var more = copy so_far
+      more[place] = Sign { passage: at, to }
+      tried.push(more)
+    }
+  }
+
+  costs.min() else panic("some signs lead out")
+}
+
+fn end_of_signs(signs: [Sign?], start: Size) -> Size {
+  var place = start
+  while signs[place] is some(sign) { place = sign.to }
+  place
+}
+
+fn first_without_sign(district: District, way_out: Set<Size>, signs: [Sign?]) -> Size? {
+  for at, place in district.places {
+    if place.people == 0 or not way_out.has(at) { continue }
+    end = end_of_signs(signs, at)
+    if not district.places[end].is_exit { return end }
+  }
+
+  none
+}
+
+// Like `walk_out`, but it only keeps count, which is much quicker.
+pub fn cost_of(district: District, signs: [Sign?]) -> Cost {
+  var steps = 0, person_steps = 0, walked = 0
+  for exit, place in district.places {
+    if not place.is_exit { continue }
+    for step, people in coming_to(district, signs, exit, edit walked) {
+      if people > 0 { steps = max(steps, step + 1) }
+      person_steps += (step + 1) * people
+    }
+  }
+
+  (steps, person_steps, walked)
+}
+
+// How many come to the place in each step, beginning with its own people.
+fn coming_to(district: District, signs: [Sign?], place: Size, edit walked: Int) -> List<Int> {
+  var coming: List<Int> = [district.places[place].people]
+  for from, sign in signs {
+    Sign { passage, to } = sign else continue
+    if to != place { continue }
+    capacity = district.passages[passage].width.to_int(:down) * district.step
+    travel = steps_to_walk(district, district.passages[passage])
+    upstream = coming_to(district, signs, from, edit walked)
+    var step = 0, queue = 0
+    while step < upstream.size or queue > 0 {
+      queue += upstream.get(step) else 0
+      entering = min(queue, capacity)
+      queue -= entering
+      coming.grow_to(step + travel + 1, 0)
+      coming[step + travel] += entering
+      walked += entering * travel
+      step += 1
+    }
+  }
+
+  coming
 }

@@ -36,3 +36,37 @@ pub fn tangle(seed: u64, max_places: Int) -> District {
 
   District { step: 1, places, passages }
 }
+
+// A grid of corridors with a few large crowds and up to four flights of stairs. The crowds get in
+// each other's way, so better signs often mean moving several of them at once.
+pub fn grid(seed: u64, rows: Size, columns: Size) -> District {
+  var rng = random.new(seed), passages = List<Passage>()
+  size = rows * columns
+  var places = List.filled_by(size, at => Place { name: "p{at}", is_area: true })
+  for _ in 0..rng.between(2, 4) { places[rng.below(size)].people += rng.between(30, 150) }
+
+  var ends = List<(Size, Size)>()
+  for at in 0..size {
+    if (at + 1) % columns > 0 { ends.push((at, at + 1)) }
+    if at + columns < size { ends.push((at, at + columns)) }
+  }
+
+  for _ in 0..rng.between(2, 4) {
+    ends.push((rng.below(size), places.size))
+    places.push(Place { name: "p{places.size}", is_exit: true })
+  }
+
+  for at, (from, to) in ends {
+    passages.push(Passage {
+      name: "w{at}",
+      kind: if to < size { :corridor } else { :stairs },
+      from,
+      to,
+      length: Thousandths(rng.between(1, 3)),
+      width: Thousandths(rng.between(2, if to < size { 8 } else { 5 })),
+      pace: unit_pace,
+    })
+  }
+
+  District { step: 1, places, passages }
+}

@@ -1,4 +1,5 @@
 import random
+import ./model
 import ./nearest_exit { nearest_exit_signs }
 import ./network { Network }
 import ./plan
@@ -34,6 +35,16 @@ test "finds the best signs for a hundred small districts" {
     district = samples.tangle(u64(seed), 8)
     expect (seed, some(steps_with(district, search(district)))) == (seed, best_steps(district, []))
   }
+}
+
+test "in a small district no signs clear it sooner or, in a tie, take less time in all" (
+  seed: u64,
+) {
+  set_time_limit(120s)
+  district = samples.grid(seed, 3, 4)
+  found = crowd.follow(district, search(district), 1000)
+  (steps, person_steps, _) = model.least_cost(district)
+  expect found.steps() == steps and found.person_steps() == person_steps
 }
 
 test "its signs are between the quickest flow and the nearest-exit signs" (seed: u64) {
