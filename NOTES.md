@@ -5,7 +5,6 @@
 - **What about an open passage whose capacity rounds down to nobody?** The plan is refused, with advice to use a longer step or to mark the passage closed, even if `--close` names it. Otherwise people would be called cut off because of rounding alone.
 - **Which time should widening shorten?** Stairs are ranked by the quickest time, and not by the signed one, since the signs would be planned again after any building work. The two can differ: in the example, four flights tie at 0:15, but only A1 also shortens the signed time.
 - **Should the report warn when rounding costs much?** Capacities are rounded down in every step, so a shorter step can be less exact. The example clears in 5:25 with steps of 5 s, and in over 6:00 with steps of 1 s (once bar-steps is wide enough to allow those). There's no warning.
-- **How close to the best must the signs be?** The search can miss better ones, and then overstates the time given away. On about 1 in 50 random grids with a few large crowds, closing an exit gave quicker signs, by 5 to 25%. A longer search would find more of them.
 
 ## Rules that must always hold
 1. Every person is counted exactly once, as reaching an exit or as cut off.
@@ -17,6 +16,8 @@
 7. The flow behind "Proposed signs" keeps to the printed signs, and takes no longer than they need.
 8. Every time that's printed is that of a flow's moves.
 9. From every place, the nearest-exit signs lead along a shortest walk to the street, and they're the same signs whatever the step.
+10. In a small district, no signs get everyone out sooner than the proposed ones.
+11. In any district, the proposed signs are never slower than the nearest-exit signs.
 
 ## Other rules
 - Measures run from 0.001 to 10,000 with at most three decimals, a step is 1 to 10,000 whole seconds, and an area holds at most a billion people. These ranges only keep the arithmetic exact.
@@ -28,7 +29,7 @@
 - People who are cut off don't change the exit code. If nobody can get out, the report has only the head count.
 - Stairs have one speed, up or down. Give a flight that's walked downward its own `speed=`.
 - In the quickest flow nobody meets anyone head on. Several flows may be equally quick, so its counts at each exit are one answer among them.
-- Among signs with the same clearing time, the search prefers the least total time, and then shorter walks. It never proposes slower signs than those to the nearest exit.
+- Among signs with the same clearing time, the search prefers the least total time, and then shorter walks. That last is a preference even in a small district, and counts walks in whole steps.
 - Each flight of stairs is widened alone. They're ranked by the clearing time saved, then by the average time saved, and then by their order in the plan. Those that save nobody any time aren't listed.
 - `--max-steps` also applies to the nearest-exit signs, from which the search starts.
 - In the CSV listings, steps count from 1. A name that a spreadsheet would run as a formula, such as `-1F`, gets a `'` before it. There's no byte-order mark, so Excel has to be told that they're UTF-8.

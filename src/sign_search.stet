@@ -1,7 +1,9 @@
 // Searches for signs that empty the district quickly. Finding the very best is NP-hard, so this is
 // simulated annealing from the nearest-exit signs, and it never returns worse ones than those.
+// In a small district, it then tries all the others.
 import parallel
 import random
+import ./best_signs
 import ./crowd { Crowd, Undo }
 import ./district { District }
 import ./signs { Signs }
@@ -155,6 +157,12 @@ fn Search.polish(edit self, choices: [Size]) {
   }
 }
 
+fn polished(district: District, signs: Signs, choices: [Size], max_steps: Int) -> (Score, Signs) {
+  var search = Search.new(Crowd.new(district, signs, max_steps))
+  search.polish(choices)
+  (search.score(), crowd.signs_along(district, search.crowd.network, search.crowd.signed_ways))
+}
+
 // The signs in `start` have to empty the district within `max_steps`.
 pub fn improve(district: District, start: Signs, max_steps: Int) -> Signs {
   claim if succeeds {
@@ -170,11 +178,11 @@ pub fn improve(district: District, start: Signs, max_steps: Int) -> Signs {
   results = parallel.map(List.filled_by(first_temperatures.size, run => Size(run)), run => {
     var search = Search.new(first)
     best = crowd.signs_along(district, network, search.anneal(choices, run))
-    search = Search.new(Crowd.new(district, best, max_steps))
-    search.polish(choices)
-    (search.score(), search.crowd.signed_ways)
+    polished(district, best, choices, max_steps)
   })
 
-  (_, signed_ways) = results.min_by(((score, _)) => score) else panic("there's a run")
-  crowd.signs_along(district, network, signed_ways)
+  (score, found) = results.min_by(((score, _)) => score) else panic("there's a run")
+  if not district.is_small() { return found }
+  best = best_signs.beating(district, found, score, max_steps) else return found
+  polished(district, best, choices, max_steps).1
 }

@@ -1,4 +1,5 @@
 import random
+import ./district { Passage, Place }
 import ./model
 import ./nearest_exit { nearest_exit_signs }
 import ./network { Network }
@@ -29,10 +30,24 @@ fn best_steps(district: District, chosen: [Sign?]) -> Int? {
   options.filter_map(option => best_steps(district, copy chosen + [option])).min()
 }
 
-// The search isn't sure to find the best, so these seeds are fixed.
+// To make a district count as large, this adds passages between two more exits. They change
+// nobody's route, but they leave the annealing to find the signs alone.
+fn sized(take district: District, is_large: Bool) -> District {
+  if is_large {
+    (from, to) = (district.places.size, district.places.size + 1)
+    district.places.grow_by(2, Place { name: "street", is_exit: true })
+    district.passages.grow_by(25, Passage { ..district.passages[0], from, to, is_closed: false })
+    expect not district.is_small()
+  }
+
+  district
+}
+
+// Annealing isn't sure to find the best, so these seeds are fixed.
 test "finds the best signs for a hundred small districts" {
+  is_large = each(false, true)
   for seed in 0..100 {
-    district = samples.tangle(u64(seed), 8)
+    district = sized(samples.tangle(u64(seed), 8), is_large)
     expect (seed, some(steps_with(district, search(district)))) == (seed, best_steps(district, []))
   }
 }
@@ -48,7 +63,7 @@ test "in a small district no signs clear it sooner or, in a tie, take less time 
 }
 
 test "its signs are between the quickest flow and the nearest-exit signs" (seed: u64) {
-  district = samples.tangle(seed, 12)
+  district = sized(samples.tangle(seed, 12), each(false, true))
   steps = steps_with(district, search(district))
   expect quickest.solve(district, 1000).steps() <= steps
   expect steps <= steps_with(district, nearest_exit_signs(district))
@@ -57,7 +72,7 @@ test "its signs are between the quickest flow and the nearest-exit signs" (seed:
 test "turning one of its signs shortens neither the clearing time nor, in a tie, the total" (
   seed: u64,
 ) {
-  district = samples.tangle(seed, 12)
+  district = sized(samples.tangle(seed, 12), each(false, true))
   signs = search(district)
   found = crowd.follow(district, signs, 1000)
   for way in Network.of(district).ways {
@@ -69,7 +84,7 @@ test "turning one of its signs shortens neither the clearing time nor, in a tie,
 }
 
 test "it passes over turns that would take more steps than it's allowed" (seed: u64) {
-  district = samples.tangle(seed, 12)
+  district = sized(samples.tangle(seed, 12), each(false, true))
   nearest = nearest_exit_signs(district)
   max_steps = steps_with(district, nearest)
   expect steps_with(district, improve(district, nearest, max_steps)) <= max_steps
