@@ -276,6 +276,56 @@ test "four crowds get the best signs, though one has to walk right across the di
   })
 }
 
+// A hall with 25 gates, which is one too many for a small district.
+fn gates_plan(people: Int) -> Text {
+  var text = """
+    area hall people={people}
+    area kiosk people=20
+    exit street
+    corridor kiosk-door kiosk hall length=5 width=1
+    corridor gate-1 hall street length=10 width=4
+    """
+  for gate in 2..=25 {
+    text.add("\ncorridor gate-{gate} hall street length=10 width=1")
+  }
+
+  text
+}
+
+test "warns of quicker signs just when a large district's give time away" with scenarios {
+  warning = "Quicker signs may exist: this district is too large to try them all.\n"
+  stdout = """
+    People underground  320
+    Reach the street    320
+    Cut off               0
+
+    MINUTES TO THE STREET  Half   90%   All
+    Quickest possible      0:15  0:20  0:30
+    Proposed signs         0:40  1:00  1:05
+    Nearest-exit signs     0:40  1:00  1:05
+
+    The proposed signs give away 0:35, or 116.7% of the quickest time.
+    Quicker signs may exist: this district is too large to try them all.
+
+    No one flight of stairs would save anyone time by being 1 m wider.
+
+    PEOPLE AT EACH EXIT  Quickest possible  Proposed signs  Nearest-exit signs
+    street                             320             320                 320
+
+    PROPOSED SIGN AT  Take    To      For exit
+    hall              gate-1  street  street
+
+    """
+  with_tool(() => {
+    expect run_command("-", input: gates_plan(300)) == CommandResult { stdout }
+    expect run_command("- --close gate-25", input: gates_plan(300))
+      == CommandResult { stdout: stdout.replace(warning, "") }
+
+    quiet = run_command("-", input: gates_plan(1)).stdout
+    expect quiet.contains("give away nothing") and not quiet.contains(warning)
+  })
+}
+
 test "the nearest exit is up the shorter flight, though both take as many steps" with scenarios {
   input = """
     area hall people=70

@@ -60,8 +60,7 @@ pub fn times(district: District, approaches: [Approach]) -> Text {
   "{number_table(rows)}{note}"
 }
 
-// What the proposed signs cost against the quickest flow. Better signs than the search found may
-// exist.
+// What the proposed signs cost against the quickest flow.
 pub fn given_away(district: District, quickest: Evacuation, signed: Evacuation) -> Text {
   require 0 < quickest.steps() <= signed.steps()
 
@@ -71,7 +70,13 @@ pub fn given_away(district: District, quickest: Evacuation, signed: Evacuation) 
   }
 
   percent = (100.0 * F64(lost) / F64(quickest.steps())).to_fixed(1)
-  "The proposed signs give away {clock(district, lost)}, or {percent}% of the quickest time.\n"
+  note = if district.is_small() {
+    ""
+  } else {
+    "Quicker signs may exist: this district is too large to try them all.\n"
+  }
+
+  "The proposed signs give away {clock(district, lost)}, or {percent}% of the quickest time.\n{note}"
 }
 
 pub fn stairs_to_widen(
