@@ -7,7 +7,7 @@ import ./cut { is_quickest }
 import ./district { District, Measure, UnknownPassage }
 import ./evacuation { Evacuation }
 import ./listings
-import ./nearest_exit { nearest_exit_signs }
+import ./nearest_exit { are_nearest, nearest_exit_signs }
 import ./network { TooManySteps }
 import ./plan
 import ./quickest
@@ -54,6 +54,14 @@ fn full_report(district: District, options: Options) -> Text {
   claim before report.times(_, rows) {
     (every row in rows { is_real(district, row.evacuation) }) and any row in rows {
       row.title == "Quickest possible" and is_quickest(district, row.evacuation)
+    }
+  }
+
+  claim before report.times(_, rows) {
+    any nearest_exit_signs(_) returned signs {
+      are_nearest(signs, district) and any row in rows {
+        row.title == "Nearest-exit signs" and is_what_signs_give(signs, district, row.evacuation)
+      }
     }
   }
 
@@ -135,6 +143,9 @@ fn answer(plan_bytes: [u8], options: Options) -> Text {
       stays_out_of(district, approach.evacuation.moves, options.close)
     }
   }
+
+  // The search never returns slower signs than it starts from, so it has to start from these.
+  claim before sign_search.improve(district, start, _) { are_nearest(start, district) }
 
   planned = plan.parse(plan_bytes.utf8() else fail NotUtf8 {})
   if not planned.places.any(place => place.is_area) { fail NoArea {} }

@@ -158,6 +158,8 @@ fn Search.polish(edit self, choices: [Size]) {
 }
 
 fn polished(district: District, signs: Signs, choices: [Size], max_steps: Int) -> (Score, Signs) {
+  claim if succeeds { result.1.suit(district) and result.1.cover(district) }
+
   var search = Search.new(Crowd.new(district, signs, max_steps))
   search.polish(choices)
   (search.score(), crowd.signs_along(district, search.crowd.network, search.crowd.signed_ways))
