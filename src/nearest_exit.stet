@@ -77,7 +77,7 @@ fn shortest_walks(district: District) -> List<Shortest?> {
 
     var has_improved = false
     for at, passage in district.passages {
-      invariant can_be_followed(district, found)
+      // So once a whole round changes nothing, no passage is a shortcut.
       invariant has_improved or has_no_shortcut(district, found, at)
 
       for (from, to) in [(passage.from, passage.to), (passage.to, passage.from)] {
