@@ -1,10 +1,7 @@
 # Notes
 
 ## Open questions
-- **Is a junction ever too full to wait in?** SPEC.md gives capacities only to passages, so any number may queue at any place. A real crush at the foot of the stairs would be slower. In the example, the proposed signs queue 725 people at north-west, and the report doesn't warn of it.
-- **What about an open passage whose capacity rounds down to nobody?** The plan is refused, with advice to use a longer step or to mark the passage closed, even if `--close` names it. Otherwise people would be called cut off because of rounding alone.
-- **Which time should widening shorten?** Stairs are ranked by the quickest time, and not by the signed one, since the signs would be planned again after any building work. The two can differ: in the example, four flights tie at 0:15, but only A1 also shortens the signed time.
-- **Should the report warn when rounding costs much?** Capacities are rounded down in every step, so a shorter step can be less exact. The example clears in 5:25 with steps of 5 s, and in over 6:00 with steps of 1 s (once bar-steps is wide enough to allow those). There's no warning.
+None.
 
 ## Rules that must always hold
 1. Every person is counted exactly once, as reaching an exit or as cut off.
@@ -24,12 +21,13 @@
 - A line of a plan, and so a comment, ends at LF, CR LF, a lone CR or any other of Unicode's line endings.
 - A plan with no `area` line is refused after any mistake on its lines, and before any wrong name in `--close`.
 - Places and passages have separate names, so an exit and its stairs may share one. A passage can't join a place to itself.
+- An open passage whose capacity rounds down to nobody is refused, even if `--close` names it, with advice to use a longer step or to mark it closed.
 - An exit is the street. It holds any number, and nobody goes back down from it.
 - An area with several passages gets a sign, as a junction does. The report leaves out the sign at a place with only one passage.
 - People who are cut off don't change the exit code. If nobody can get out, the report has only the head count.
 - Stairs have one speed, up or down. Give a flight that's walked downward its own `speed=`.
 - In the quickest flow nobody meets anyone head on. Several flows may be equally quick, so its counts at each exit are one answer among them.
 - Among signs with the same clearing time, the search prefers the least total time, and then shorter walks. That last is a preference even in a small district, and counts walks in whole steps.
-- Each flight of stairs is widened alone. They're ranked by the clearing time saved, then by the average time saved, and then by their order in the plan. Those that save nobody any time aren't listed.
+- Each flight of stairs is widened alone. They're ranked by the clearing time saved in the quickest flow, then by its average time saved, and then by their order in the plan. Those that save nobody any time aren't listed.
 - `--max-steps` also applies to the nearest-exit signs, from which the search starts.
 - In the CSV listings, steps count from 1. A name that a spreadsheet would run as a formula, such as `-1F`, gets a `'` before it. There's no byte-order mark, so Excel has to be told that they're UTF-8.
