@@ -15,11 +15,15 @@ None.
 9. From every place, the nearest-exit signs lead along a shortest walk to the street, and they're the same signs whatever the step.
 10. In a small district, no signs get everyone out sooner than the proposed ones.
 11. In any district, the proposed signs are never slower than the nearest-exit signs.
+12. Under today's signs, whatever is closed, everyone who has a way out reaches the street, and nobody turns back twice.
+13. Each row of `--show losses` agrees with a run that closes that flight by `--close`.
+14. Unless someone turns back, the proposed signs are never slower than today's.
 
 ## Other rules
 - Measures run from 0.001 to 10,000 with at most three decimals, a step is 1 to 10,000 whole seconds, and an area holds at most a billion people. These ranges only keep the arithmetic exact.
 - A line of a plan, and so a comment, ends at LF, CR LF, a lone CR or any other of Unicode's line endings.
-- A plan with no `area` line is refused after any mistake on its lines, and before any wrong name in `--close`.
+- A plan is refused first for a mistake on a line, then for having no `area` line, then for a circle of signs, and only then for a wrong name in `--close`. Sign lines are checked after all the other lines.
+- A sign can't point against a one-way passage even if that's closed. A circle of signs is refused even if nobody would come to it, or its places have no way out.
 - Places and passages have separate names, so an exit and its stairs may share one. A passage can't join a place to itself.
 - An open passage whose capacity rounds down to nobody is refused, even if `--close` names it, with advice to use a longer step or to mark it closed.
 - An exit is the street. It holds any number, and nobody goes back down from it.
@@ -28,6 +32,9 @@ None.
 - Stairs have one speed, up or down. Give a flight that's walked downward its own `speed=`.
 - In the quickest flow nobody meets anyone head on. Several flows may be equally quick, so its counts at each exit are one answer among them.
 - Among signs with the same clearing time, the search prefers the least total time, and then shorter walks. That last is a preference even in a small district, and counts walks in whole steps.
+- One set of signs is slower than another if its clearing time is longer. Its times for half and 90% may be either longer or shorter.
+- Sign lines change the proposed signs only in a large district where nobody turns back, and today's signs beat the search's on clearing time or, in a tie, on total time. The proposal is then today's signs, improved one turn at a time.
 - Each flight of stairs is widened alone. They're ranked by the clearing time saved in the quickest flow, then by its average time saved, and then by their order in the plan. Those that save nobody any time aren't listed.
-- `--max-steps` also applies to the nearest-exit signs, from which the search starts.
+- `--max-steps` also applies to the nearest-exit signs, from which the search starts. Today's signs count against it only where their flow is timed or listed: in the report, `--show today` and `--show losses`. If one lost flight takes too long, `--show losses` prints no rows at all.
+- If nobody can get out, the report lists no signs, so `--show proposed` prints nothing. It prints names as the plan has them, since it isn't CSV.
 - In the CSV listings, steps count from 1. A name that a spreadsheet would run as a formula, such as `-1F`, gets a `'` before it. There's no byte-order mark, so Excel has to be told that they're UTF-8.
