@@ -9,8 +9,13 @@ pub type Seconds = Int where 1 <= it <= 10_000
 pub type People = Int where 0 <= it <= 1_000_000_000
 
 // A place that's neither an area nor an exit is a junction. An area may be empty.
-pub data Place { name: Text, people: People = 0, is_area: Bool = false, is_exit: Bool = false }
-  where not (is_area and is_exit), is_area or people == 0
+pub data Place {
+  name: Text,
+  people: People = 0,
+  is_area: Bool = false,
+  is_exit: Bool = false,
+  sign: Size? = none,  // the passage that its sign line names
+} where not (is_area and is_exit), is_area or people == 0
 
 // How fast a crowd moves, and how tightly it's packed as it does.
 pub data Pace { speed: Measure, density: Measure }

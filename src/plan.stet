@@ -82,7 +82,7 @@ type Draft {
   places: List<Place> = [],
   place_numbers: Map<Text, Size> = Map(),
   passages: List<Passage> = [],
-  passage_names: Set<Text> = Set(),
+  passage_numbers: Map<Text, Size> = Map(),
 }
 
 fn Draft.read_step(edit self, edit line: Line) {
@@ -111,14 +111,18 @@ fn Draft.read_place(edit self, edit line: Line) {
   @places.push(Place { name, people, is_area, is_exit: line.keyword == "exit" })
 }
 
+fn Draft.place_named(self, name: Str, line: Line) -> Size {
+  @place_numbers.get(name) else fail line.mistake("no area, junction or exit is named '{name}'")
+}
+
 fn Draft.read_end(self, edit line: Line) -> Size {
   name = line.word("a name and the two places that it joins")
-  @place_numbers.get(name) else fail line.mistake("no area, junction or exit is named '{name}'")
+  @place_named(name, line)
 }
 
 fn Draft.read_passage(edit self, edit line: Line, kind: Kind) {
   name = line.word("a name and the two places that it joins")
-  if @passage_names.has(name) {
+  if @passage_numbers.has(name) {
     fail line.mistake("there's already a passage named '{name}'")
   }
 
@@ -142,8 +146,34 @@ fn Draft.read_passage(edit self, edit line: Line, kind: Kind) {
     )
   }
 
-  @passage_names.add(name)
+  @passage_numbers[name] = @passages.size
   @passages.push(passage)
+}
+
+fn Draft.read_sign(edit self, edit line: Line) {
+  place_name = line.word("a place and a passage")
+  passage_name = line.word("a place and a passage")
+  place = @place_named(place_name, line)
+  number = @passage_numbers.get(passage_name)
+    else fail line.mistake("no passage is named '{passage_name}'")
+  if @places[place].is_exit {
+    fail line.mistake("'{place_name}' is an exit, so it has no sign")
+  }
+
+  if @places[place].sign is not none {
+    fail line.mistake("there's already a sign at '{place_name}'")
+  }
+
+  passage = @passages[number]
+  if place != passage.from and place != passage.to {
+    fail line.mistake("'{passage_name}' doesn't touch '{place_name}'")
+  }
+
+  if passage.is_one_way and place == passage.to {
+    fail line.mistake("the sign at '{place_name}' points against the one-way '{passage_name}'")
+  }
+
+  @places[place].sign = number
 }
 
 // Whatever an editor may show as the end of a line has to end a comment, or it would hide the next.
@@ -153,13 +183,18 @@ fn is_line_ending(char: Char) -> Bool {
 
 pub fn parse(text: Str) -> District {
   plain_text = text.trim_prefix("\u{feff}").replace("\r\n", "\n")
-  var draft = Draft {}, passage_lines = List<(Line, Kind)>()
+  var draft = Draft {}, passage_lines = List<(Line, Kind)>(), sign_lines = List<Line>()
   for index, line_text in unicode.split_where(plain_text, is_line_ending) {
     var line = split_line(index + 1, line_text) else continue
 
-    // Passages wait until the rest has been read, so that lines can come in any order.
+    // Passages and signs wait until the rest has been read, so that lines can come in any order.
     if Kind.from_name(line.keyword) is some(kind) {
       passage_lines.push((line, kind))
+      continue
+    }
+
+    if line.keyword == "sign" {
+      sign_lines.push(line)
       continue
     }
 
@@ -168,7 +203,7 @@ pub fn parse(text: Str) -> District {
       "walking" => draft.read_walking(edit line)
       "area" | "junction" | "exit" => draft.read_place(edit line)
       else => fail line.mistake(
-        "a line begins with step, walking, area, junction, exit, corridor or stairs, not '{line.keyword}'"
+        "a line begins with step, walking, area, junction, exit, sign, corridor or stairs, not '{line.keyword}'"
       )
     }
 
@@ -177,6 +212,11 @@ pub fn parse(text: Str) -> District {
 
   for edit (line, kind) in passage_lines {
     draft.read_passage(edit line, kind)
+    line.finish()
+  }
+
+  for edit line in sign_lines {
+    draft.read_sign(edit line)
     line.finish()
   }
 

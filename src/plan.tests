@@ -130,6 +130,33 @@ test "refuses a passage that leads nowhere or carries nobody" {
   expect mistake_in("stairs s a b length=1 width=1 closed\nstep 1") == "nothing"
 }
 
+test "a sign may come before its place and its passage, and name a closed one from either end" {
+  district = parse("sign shop door\nsign hall door\n{every_kind_of_line}")
+  expect district.places.map(place => place.sign) == [1, 1, none]
+}
+
+test "refuses a sign that couldn't hang there" {
+  passages = """
+    junction c
+    stairs up a b length=1 width=1
+    corridor gate a c length=1 width=1 one-way {each("", "closed")}
+    """
+  for (lines, mistake) in [
+    ("sign a gate", "nothing"),
+    ("sign a", "6: this sign line needs a place and a passage"),
+    ("sign a up b", "6: 'b' doesn't belong on this sign line"),
+    ("sign a up width=1", "6: width= doesn't belong on this sign line"),
+    ("sign up up", "6: no area, junction or exit is named 'up'"),
+    ("sign a b", "6: no passage is named 'b'"),
+    ("sign b up", "6: 'b' is an exit, so it has no sign"),
+    ("sign a up\nsign a up", "7: there's already a sign at 'a'"),
+    ("sign c up", "6: 'up' doesn't touch 'c'"),
+    ("sign c gate", "6: the sign at 'c' points against the one-way 'gate'"),
+  ] {
+    expect mistake_in("{passages}\n{lines}") == mistake
+  }
+}
+
 test "a damaged plan is read or refused, and never panics" (position: u16, new_byte: u8?) {
   var damaged = copy every_kind_of_line.bytes
   at = Int(position) % damaged.size
