@@ -87,6 +87,8 @@ pub data District { step: Seconds, places: List<Place>, passages: List<Passage> 
 
 pub fn District.people(self) -> Int { @places.sum(place => place.people) }
 
+pub fn District.has_sign_lines(self) -> Bool { @places.any(place => place.sign is not none) }
+
 const max_passages_if_small = 24
 
 // Whether there are few enough open passages to try all the signs. The only open passage of an

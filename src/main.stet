@@ -15,6 +15,7 @@ import ./report { Approach }
 import ./sign_search
 import ./signed_flow { is_quickest_under, keeps_to }
 import ./signs { Signs }
+import ./today { Circle, TodaysSigns }
 import ./walkable { can_be_walked, stays_out_of }
 import ./widening
 
@@ -149,6 +150,7 @@ fn answer(plan_bytes: [u8], options: Options) -> Text {
 
   planned = plan.parse(plan_bytes.utf8() else fail NotUtf8 {})
   if not planned.places.any(place => place.is_area) { fail NoArea {} }
+  if planned.has_sign_lines() { _ = TodaysSigns.of(planned) }
   district = planned.with_closed(options.close)
   match options.show {
     :report => full_report(district, options)
@@ -186,6 +188,7 @@ fn main() -> u8 {
       NotUtf8(_) => complain(1, "the plan has to be saved as UTF-8")
       plan.Mistake(mistake) => complain(1, "line {mistake.line_number}: {mistake.message}")
       NoArea(_) => complain(1, "the plan has no area line, so it doesn't say where anyone is")
+      Circle(circle) => complain(1, "today's signs lead in a circle: {circle.places.join(", ")}")
       UnknownPassage(passage) => complain(2, "--close: no passage is named '{passage.name}'")
       widening.TooWide(wide) => complain(2, "--widen would make '{wide.stairs}' over 10000 m wide")
       TooManySteps(cause) => complain(1, too_many_steps(cause, options.max_steps))

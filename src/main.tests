@@ -697,3 +697,41 @@ test "people who follow the printed signs one by one give the printed numbers" (
     }
   })
 }
+
+// Anyone who goes through the one-way gate can only leave by B.
+const platform_plan = """
+  area hall people=90
+  area platform people=25
+  junction lobby
+  exit A
+  exit B
+  corridor link hall lobby length=15 width=2
+  corridor gate lobby platform length=5 width=2 one-way
+  stairs A hall A length=18 width=1.5
+  stairs B platform B length=4 width=3
+  sign hall link
+  """
+
+test "refuses a sign against a one-way passage, even for a listing that needs no signs"
+    with scenarios {
+  with_tool(() => {
+    expect run_command("- --show passages", input: "{platform_plan}\nsign platform gate\n")
+      == refusal(1, "line 11: the sign at 'platform' points against the one-way 'gate'")
+  })
+}
+
+test "refuses a circle of signs with any options, even if --close would break it" with scenarios {
+  input = """
+    area hall people=50
+    junction lobby
+    exit street
+    corridor link hall lobby length=15 width=2
+    stairs up lobby street length=9 width=2
+    sign lobby link
+    """
+  options = "--show {each(Show.all).name}{each("", " --close link", " --close nothing")}"
+  with_tool(() => {
+    expect run_command("- {options}", input: input)
+      == refusal(1, "today's signs lead in a circle: hall, lobby")
+  })
+}

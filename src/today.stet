@@ -1,0 +1,44 @@
+// The signs that hang in the district today. Unlike the others, they don't turn when a passage is
+// closed.
+import ./district { District }
+import ./nearest_exit { nearest_exit_signs }
+import ./signs { Sign }
+
+// Each place's sign, if any. One may point along a closed passage, or to a place with no way out.
+pub type TodaysSigns { pub readonly at: List<Sign?> }
+
+// The names of the places, in the order in which the signs lead through them.
+pub data Circle { places: List<Text> }
+
+// `planned` is the district as its plan has it, before `--close`.
+pub fn TodaysSigns.of(planned: District) -> TodaysSigns {
+  var at = copy nearest_exit_signs(planned).at
+  for from, place in planned.places {
+    number = place.sign else continue
+    passage = planned.passages[number]
+    at[from] = Sign {
+      passage: number,
+      to: if from == passage.from { passage.to } else { passage.from },
+    }
+  }
+
+  open = at.map(sign => if planned.passages[(try sign).passage].is_closed { none } else { sign })
+  if first_circle(open) is some(circle) {
+    fail Circle { places: circle.map(place => planned.places[place].name) }
+  }
+
+  TodaysSigns { at }
+}
+
+// It begins at the first place in the plan that's on any circle.
+fn first_circle(signs: [Sign?]) -> List<Size>? {
+  for start in 0..signs.size {
+    var walk: List<Size> = [start]
+    while walk.size <= signs.size and signs[walk[walk.size - 1]] is some(sign) {
+      if sign.to == start { return walk }
+      walk.push(sign.to)
+    }
+  }
+
+  none
+}

@@ -1,0 +1,44 @@
+import ./plan
+
+// The nearest-exit signs lead from the shop through the hall, the lobby and the landing.
+const loop_plan = """
+  area shop people=5
+  junction hall
+  junction lobby
+  junction landing
+  exit street
+  corridor door shop hall length=5 width=2
+  corridor first hall lobby length=5 width=2
+  corridor second lobby landing length=5 width=2
+  corridor back hall landing length=50 width=2
+  stairs up landing street length=9 width=2
+  """
+
+fn signs_with(lines: Str) -> TodaysSigns { TodaysSigns.of(plan.parse("{loop_plan}\n{lines}")) }
+
+test "a place with no sign line has its nearest-exit sign" {
+  expect signs_with("sign hall back").at == [
+    Sign { passage: 0, to: 1 },
+    Sign { passage: 3, to: 3 },
+    Sign { passage: 2, to: 3 },
+    Sign { passage: 4, to: 4 },
+    none,
+  ]
+}
+
+test "a circle is named without the places that only lead to it" {
+  expect signs_with("sign landing back") fails Circle { places: ["hall", "lobby", "landing"] }
+}
+
+test "a circle is refused even where nobody comes, unless the plan closes a passage on it" {
+  cellar = """
+    junction a
+    junction b
+    sign a tunnel
+    sign b tunnel
+    corridor tunnel a b length=5 width=2
+    """
+  expect signs_with(cellar) fails Circle { places: ["a", "b"] }
+  expect signs_with("{cellar} closed").at[5..]
+    == [Sign { passage: 5, to: 6 }, Sign { passage: 5, to: 5 }]
+}
