@@ -52,7 +52,8 @@ pub spec fn Evacuation.leaves_only_the_trapped(self, district: District) -> Bool
     }
 }
 
-// The moves have to be in order of step and then of passage, with at most one for each such pair.
+// The moves have to be in order of step and then of passage, with at most one for each direction.
+// The one from the passage's first place comes first.
 pub fn audit(district: District, moves: [Move]) -> Evacuation {
   claim if succeeds {
     result.moves == moves and keeps_to_capacities(district, moves)
@@ -143,8 +144,9 @@ fn check_passages(district: District, moves: [Move]) {
     }
   }
 
-  var last_step = -1, last_passage = -1
+  var last_step = -1, last_passage = -1, was_backward = false, entered = 0
   for done, move in moves {
+    invariant entered == load(moves[..done], last_step, last_passage)
     invariant every step: Int {
       every passage: Int {
         if step > last_step or (step == last_step and passage > last_passage) {
@@ -153,14 +155,20 @@ fn check_passages(district: District, moves: [Move]) {
       }
     }
 
-    if (move.step, move.passage) <= (last_step, last_passage) { fail Violation.out_of_order }
     passage = district.passages.get(move.passage) else fail Violation.no_such_way
+    is_backward = move.from != passage.from
+    if (move.step, move.passage, is_backward) <= (last_step, last_passage, was_backward) {
+      fail Violation.out_of_order
+    }
+
     if not passage.leads(move.from, move.to) or district.places[move.from].is_exit {
       fail Violation.no_such_way
     }
 
-    if move.people > passage.capacity(district.step) { fail Violation.over_capacity }
-    (last_step, last_passage) = (move.step, move.passage)
+    if move.step != last_step or move.passage != last_passage { entered = 0 }
+    entered += move.people
+    if entered > passage.capacity(district.step) { fail Violation.over_capacity }
+    (last_step, last_passage, was_backward) = (move.step, move.passage, is_backward)
   }
 }
 

@@ -32,6 +32,25 @@ test "refuses more than a capacity, even in two moves" {
   expect audit(sample(), [door(0, 3), door(1, 1), door(0, 1)]) fails :out_of_order
 }
 
+test "a passage can be entered from both ends in one step, but they share its capacity" {
+  district = plan.parse("""
+    step 1
+    area a people=3
+    area b people=3
+    exit street
+    corridor link a b length=1 width=2
+    corridor A a street length=1 width=9
+    corridor B b street length=1 width=9
+    """)
+  forth = Move { step: 0, passage: 0, from: 0, to: 1, people: 2 }
+  back = Move { step: 0, passage: 0, from: 1, to: 0, people: 1 }
+  from_a = Move { step: 1, passage: 1, from: 0, to: 2, people: 2 }
+  from_b = Move { step: 1, passage: 2, from: 1, to: 2, people: 4 }
+  expect audit(district, [forth, back, from_a, from_b]).reached == 6
+  expect audit(district, [forth, Move { ..back, people: 2 }]) fails :over_capacity
+  expect audit(district, [back, forth]) fails :out_of_order
+}
+
 test "refuses a way that isn't there to take" {
   move = each(
     Move { step: 0, passage: 2, from: 3, to: 2, people: 2 },  // closed
