@@ -31,6 +31,18 @@ pub fn Signs.of(district: District, proposed: [Sign?]) -> Signs? {
   Signs { at: proposed, signs_left }
 }
 
+// Signs that may stop short of an exit. It's none if they lead in a circle or off the map.
+pub fn Signs.partial(at: [Sign?]) -> Signs? {
+  claim if result is some(signs) { signs.at == at }
+
+  signs_left = try count_signs_left(at)
+  for place, sign in at {
+    if sign is some(next) and (try signs_left.get(next.to)) >= signs_left[place] { return none }
+  }
+
+  Signs { at, signs_left }
+}
+
 // It's none if the signs lead in a circle or off the map.
 fn count_signs_left(signs: [Sign?]) -> List<Size>? {
   claim if result is some(counts) { counts.size == signs.size }

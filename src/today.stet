@@ -2,7 +2,7 @@
 // closed.
 import ./district { District }
 import ./nearest_exit { nearest_exit_signs }
-import ./signs { Sign }
+import ./signs { Sign, Signs }
 
 // Each place's sign, if any. One may point along a closed passage, or to a place with no way out.
 pub type TodaysSigns { pub readonly at: List<Sign?> }
@@ -41,4 +41,29 @@ fn first_circle(signs: [Sign?]) -> List<Size>? {
   }
 
   none
+}
+
+// The signs that people can follow, once `--close` has made this district from the planned one. The
+// others are blocked.
+pub fn TodaysSigns.unblocked(self, district: District) -> Signs {
+  has_way_out = district.has_way_out()
+  at = @at.map(sign => {
+    Sign { passage, to } = try sign
+    if district.passages[passage].is_closed or not has_way_out[to] { none } else { sign }
+  })
+
+  Signs.partial(at) else panic("closing a passage can't make a circle")
+}
+
+// How many people turn back at each place. They do so at the first blocked sign on their way.
+pub fn TodaysSigns.turned_back(self, district: District) -> List<Int> {
+  unblocked = @unblocked(district)
+  has_way_out = district.has_way_out()
+  var counts = List.filled(district.places.size, 0)
+  for start, place in district.places {
+    end = unblocked.destination(start)
+    if has_way_out[start] and not district.places[end].is_exit { counts[end] += place.people }
+  }
+
+  counts
 }

@@ -42,3 +42,28 @@ test "a circle is refused even where nobody comes, unless the plan closes a pass
   expect signs_with("{cellar} closed").at[5..]
     == [Sign { passage: 5, to: 6 }, Sign { passage: 5, to: 5 }]
 }
+
+test "people turn back at a sign whose passage is closed, or leads where there's no way out" {
+  planned = plan.parse("""
+    area shop people=5
+    area hall people=20
+    area platform people=100
+    exit A
+    exit B
+    corridor door shop hall length=5 width=2
+    corridor gate hall platform length=5 width=2 one-way
+    stairs A hall A length=18 width=2
+    stairs B platform B length=4 width=2
+    """)
+  for (closed, at_hall) in [
+    ("", 0),
+    ("A", 0),
+    ("gate", 25),
+    ("B", 25),
+    ("B door", 20),
+    ("A B", 0),
+  ] {
+    district = planned.with_closed(closed.words().map(name => copy name))
+    expect TodaysSigns.of(planned).turned_back(district) == [0, at_hall, 0, 0, 0]
+  }
+}
