@@ -20,13 +20,7 @@ pub type Crowd {
 
 pub fn Crowd.new(district: District, signs: Signs, max_steps: Int) -> Crowd {
   network = Network.of(district)
-  var signed_ways = List<Size?>.filled(district.places.size, none)
-  for id, way in network.ways {
-    if signs.at[way.from] is some(sign) and sign.passage == way.passage {
-      signed_ways[way.from] = id
-    }
-  }
-
+  signed_ways = network.signed_ways(signs)
   var crowd = Crowd {
     network,
     signed_ways,

@@ -16,6 +16,7 @@ import ./sign_search
 import ./signed_flow { is_quickest_under, keeps_to }
 import ./signs { Signs }
 import ./today { Circle, TodaysSigns }
+import ./turning_back
 import ./walkable { can_be_walked, stays_out_of }
 import ./widening
 
@@ -32,7 +33,7 @@ Options is cli.Cli {
   plan as "PLAN", close as "--close NAME", widen as "--widen METRES", show as "--show"
 }
 
-type Show = report | passages | quickest | signed
+type Show = report | passages | quickest | signed | today
 type NotUtf8 {}
 type NoArea {}
 
@@ -127,6 +128,8 @@ fn answer(plan_bytes: [u8], options: Options) -> Text {
   claim before listings.moves(district, evacuation) {
     if options.show == :quickest {
       is_quickest(district, evacuation)
+    } else if options.show == :today {
+      turning_back.follow(district, _, _) returned evacuation
     } else {
       any sign_search.improve(_, _, _) returned signs {
         is_what_signs_give(signs, district, evacuation)
@@ -150,7 +153,9 @@ fn answer(plan_bytes: [u8], options: Options) -> Text {
 
   planned = plan.parse(plan_bytes.utf8() else fail NotUtf8 {})
   if not planned.places.any(place => place.is_area) { fail NoArea {} }
-  if planned.has_sign_lines() { _ = TodaysSigns.of(planned) }
+
+  // Only sign lines can make a circle, so without any, today's signs wait until they're asked for.
+  hung = if planned.has_sign_lines() { some(TodaysSigns.of(planned)) } else { none }
   district = planned.with_closed(options.close)
   match options.show {
     :report => full_report(district, options)
@@ -160,6 +165,10 @@ fn answer(plan_bytes: [u8], options: Options) -> Text {
       signs = sign_search.improve(district, nearest_exit_signs(district), options.max_steps)
       listings.moves(district, crowd.follow(district, signs, options.max_steps))
     }
+    :today => {
+      signs = hung else TodaysSigns.of(planned)
+      listings.moves(district, turning_back.follow(district, signs, options.max_steps))
+    }
   }
 }
 
@@ -168,6 +177,7 @@ fn too_many_steps(cause: TooManySteps, max_steps: Int) -> Text {
     :for_any_flow => "emptying the district"
     // The search's signs are never slower.
     :for_these_signs => "following signs to the nearest exit"
+    :for_todays_signs => "following today's signs"
   }
 
   "{what} takes over {max_steps} steps: use a longer step, or raise --max-steps"

@@ -735,3 +735,56 @@ test "refuses a circle of signs with any options, even if --close would break it
       == refusal(1, "today's signs lead in a circle: hall, lobby")
   })
 }
+
+test "lists today's flow, in which those who have turned back enter a passage first"
+    with scenarios {
+  input = """
+    sign hall lane
+    area hall people=15
+    area foot people=3
+    exit near
+    exit far
+    corridor lane foot hall length=10 width=1
+    stairs near foot near length=4 width=2 closed
+    stairs far hall far length=9 width=1
+    sign foot near
+    """
+  stdout = """
+    step,passage,from,to,people,arrival_step
+    1,lane,foot,hall,3,3
+    1,lane,hall,foot,4,3
+    2,lane,hall,foot,7,4
+    3,lane,foot,hall,4,5
+    3,lane,hall,foot,3,5
+    3,far,hall,far,3,7
+    4,lane,foot,hall,7,6
+    5,lane,foot,hall,3,7
+    5,lane,hall,foot,1,7
+    5,far,hall,far,4,9
+    6,far,hall,far,4,10
+    7,lane,foot,hall,1,9
+    7,far,hall,far,4,11
+    8,far,hall,far,2,12
+    9,far,hall,far,1,13
+
+    """
+  with_tool(() => {
+    expect run_command("- --show today", input: input) == CommandResult { stdout }
+    expect run_command("- --show today --max-steps 13", input: input) == CommandResult { stdout }
+    expect run_command("- --show today --max-steps 12", input: input) == refusal(
+      1,
+      "following today's signs takes over 12 steps: use a longer step, or raise --max-steps",
+    )
+  })
+}
+
+test "with no sign line, today's signs are the nearest-exit ones from before --close"
+    with scenarios {
+  with_tool(() => {
+    expect run_command("small --show today").stdout.contains("\n1,N1,hall,north,5,5\n")
+    expect run_command(
+      "- --show today --close B",
+      input: platform_plan.replace("sign hall link", ""),
+    ).stdout.contains("\n4,link,lobby,hall,15,7\n")
+  })
+}

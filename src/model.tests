@@ -23,6 +23,11 @@ pub fn plan_text(district: District) -> Text {
     text.add(if passage.is_closed { " closed\n" } else { "\n" })
   }
 
+  for place in district.places {
+    passage = district.passages[place.sign else continue]
+    text.add("sign {place.name} {passage.name}\n")
+  }
+
   text
 }
 
@@ -82,7 +87,7 @@ pub data Arrival { exit: Size, seconds: Int }
 // `moves` has the lines of `--show signed`, in any order.
 pub data Outcome { arrivals: List<Arrival>, moves: List<Text> }
 
-type Person { place: Size, ready_at: Int = 0 }
+type Person { place: Size, ready_at: Int = 0, has_turned_back: Bool = false }
 
 // Moves one person at a time, and lists them in the order in which they come up. `signs` has the
 // passage to take from each place that has a way out.
@@ -126,6 +131,87 @@ pub fn walk_out(district: District, signs: Map<Size, Passage>) -> Outcome {
   }
 
   Outcome { arrivals, moves }
+}
+
+fn nearest_passages(district: District) -> List<Size?> {
+  List.filled_by(district.places.size, at => shortest_walk(district, [at])?.first_passage)
+}
+
+// The passage on today's sign at each place.
+pub fn todays_passages(planned: District) -> List<Size?> {
+  nearest = nearest_passages(planned)
+  List.filled_by(nearest.size, at => planned.places[at].sign else nearest[at])
+}
+
+pub fn has_circle(planned: District) -> Bool {
+  today = todays_passages(planned)
+  for start in 0..planned.places.size {
+    var place = start, passed = Set<Size>()
+    while today[place] is some(at) and far_end(planned.passages[at], place) is some(next) {
+      if passed.has(place) { return true }
+      passed.add(place)
+      place = next
+    }
+  }
+
+  false
+}
+
+// `moves` has the lines of `--show today` in order, and `turned_back` a count for each place.
+pub data TodaysOutcome { arrivals: List<Arrival>, moves: List<Text>, turned_back: List<Int> }
+
+// Like `walk_out`, under today's signs. `district` is `planned` after `--close`.
+pub fn walk_out_today(planned: District, district: District) -> TodaysOutcome {
+  today = todays_passages(planned)
+  nearest = nearest_passages(district)
+  way_out = places_with_a_way_out(district)
+  var people = List<Person>(), arrivals = List<Arrival>(), moves = List<Text>(), step = 0
+  var turned_back = List.filled(district.places.size, 0)
+  for place in way_out {
+    people.grow_by(district.places[place].people, Person { place })
+  }
+
+  while arrivals.size < people.size {
+    expect step < 1000
+    for edit person in people {
+      if person.ready_at != step { continue }
+      if district.places[person.place].is_exit {
+        arrivals.push(Arrival { exit: person.place, seconds: (step + 1) * district.step })
+      } else if not person.has_turned_back {
+        passage = district.passages[today[person.place] else panic("there's no sign")]
+        if far_end(passage, person.place) is some(next) and way_out.has(next) { continue }
+        person.has_turned_back = true
+        turned_back[person.place] += 1
+      }
+    }
+
+    // How many enter each passage from its first place, and from its second.
+    var entered = List.filled(district.passages.size, [0, 0])
+    for (has_turned_back, signs) in [(true, nearest), (false, today)] {
+      for edit person in people {
+        if person.has_turned_back != has_turned_back or person.ready_at > step { continue }
+        at = signs[person.place] else continue
+        passage = district.passages[at]
+        if entered[at].sum() == passage.width.to_int(:down) * district.step { continue }
+        entered[at][if person.place == passage.from { 0 } else { 1 }] += 1
+        person.place = far_end(passage, person.place) else panic("the way is barred")
+        person.ready_at = step + steps_to_walk(district, passage)
+      }
+    }
+
+    for at, passage in district.passages {
+      names = [district.places[passage.from].name, district.places[passage.to].name]
+      arrival_step = step + 1 + steps_to_walk(district, passage)
+      for end, count in entered[at] {
+        if count == 0 { continue }
+        moves.push("{step + 1},{passage.name},{names[end]},{names[1 - end]},{count},{arrival_step}")
+      }
+    }
+
+    step += 1
+  }
+
+  TodaysOutcome { arrivals, moves, turned_back }
 }
 
 // The clearing time, then everyone's times added up, and then their walks added up, all in steps.

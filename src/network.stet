@@ -2,6 +2,7 @@
 import graph
 import ./district { District }
 import ./evacuation { Move }
+import ./signs { Signs }
 
 // One direction of an open passage.
 pub data Way { passage: Size, from: Size, to: Size, capacity: Int, travel_steps: Size }
@@ -48,6 +49,18 @@ pub fn Network.of(district: District) -> Network {
   network
 }
 
+// For each place, the way that its sign points along.
+pub fn Network.signed_ways(self, signs: Signs) -> List<Size?> {
+  var signed_ways = List<Size?>.filled(@leaving.size, none)
+  for id, way in @ways {
+    if signs.at[way.from] is some(sign) and sign.passage == way.passage {
+      signed_ways[way.from] = id
+    }
+  }
+
+  signed_ways
+}
+
 // For each place, the way that begins its walk of fewest steps to an exit, if it has a walk that
 // doesn't pass the place to avoid.
 pub fn Network.shortest_ways_out(self, avoiding: Size) -> List<Size?> {
@@ -75,4 +88,4 @@ fn Network.is_dead_end(self, way: Way) -> Bool {
 }
 
 // Time and memory grow with the number of steps, so the caller of each solver says when to give up.
-pub type TooManySteps = for_any_flow | for_these_signs
+pub type TooManySteps = for_any_flow | for_these_signs | for_todays_signs

@@ -1,6 +1,7 @@
 // Districts for the other tests.
 import random
 import ./district { District, Pace, Passage, Place, Thousandths }
+import ./model
 
 // With a step of 1 s and this pace, a width is a capacity and a length is a number of steps.
 const unit_pace = Pace { speed: 1, density: 1 }
@@ -69,4 +70,19 @@ pub fn grid(seed: u64, rows: Size, columns: Size) -> District {
   }
 
   District { step: 1, places, passages }
+}
+
+// Hangs signs at some places, along any passages that a plan may name, but never in a circle.
+pub fn with_sign_lines(take district: District, seed: u64) -> District {
+  var rng = random.new(seed +% 1)
+  for _ in 0..2 * district.places.size {
+    at = rng.below(district.passages.size)
+    passage = district.passages[at]
+    place = if passage.is_one_way or rng.chance(0.5) { passage.from } else { passage.to }
+    if district.places[place].is_exit { continue }
+    before = replace(edit district.places[place].sign, at)
+    if model.has_circle(district) { district.places[place].sign = before }
+  }
+
+  district
 }

@@ -1,4 +1,6 @@
+import ./model
 import ./plan
+import ./samples
 
 // The nearest-exit signs lead from the shop through the hall, the lobby and the landing.
 const loop_plan = """
@@ -41,6 +43,20 @@ test "a circle is refused even where nobody comes, unless the plan closes a pass
   expect signs_with(cellar) fails Circle { places: ["a", "b"] }
   expect signs_with("{cellar} closed").at[5..]
     == [Sign { passage: 5, to: 6 }, Sign { passage: 5, to: 5 }]
+}
+
+test "one more sign line is refused just when it makes a circle" (seed: u64) {
+  district = samples.with_sign_lines(samples.tangle(seed, 9), seed)
+  for at, passage in district.passages {
+    if district.places[passage.from].is_exit { continue }
+    var planned = copy district
+    planned.places[passage.from].sign = at
+    if model.has_circle(planned) {
+      expect TodaysSigns.of(planned) fails Circle { .. }
+    } else {
+      expect TodaysSigns.of(planned).at.map(sign => sign?.passage) == model.todays_passages(planned)
+    }
+  }
 }
 
 test "people turn back at a sign whose passage is closed, or leads where there's no way out" {
