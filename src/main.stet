@@ -51,7 +51,8 @@ spec fn is_what_signs_give(signs: Signs, district: District, evacuation: Evacuat
     and is_quickest_under(signs, district, evacuation)
 }
 
-fn full_report(district: District, options: Options) -> Text {
+// `today` is none for a plan with no sign line, whose report leaves today's signs out.
+fn full_report(district: District, today: TodaysSigns?, options: Options) -> Text {
   claim before report.head_count(_, counted) { is_real(district, counted) }
   claim before report.times(_, rows) {
     (every row in rows { is_real(district, row.evacuation) }) and any row in rows {
@@ -82,7 +83,7 @@ fn full_report(district: District, options: Options) -> Text {
   }
 
   // The signs that are listed are the ones whose times were given.
-  claim before report.sign_list(_, signs) {
+  claim before report.sign_list(_, signs, _) {
     signs.suit(district)
       and signs.cover(district)
       and (any report.given_away(_, _, other) returned _ {
@@ -103,21 +104,30 @@ fn full_report(district: District, options: Options) -> Text {
   proposed_signs = sign_search.improve(district, nearest_signs, options.max_steps)
   nearest = crowd.follow(district, nearest_signs, options.max_steps)
   signed = crowd.follow(district, proposed_signs, options.max_steps)
-  approaches = [
+  todays_flow = today.map(signs => turning_back.follow(district, signs, options.max_steps))
+  var approaches: List<Approach> = [
     Approach { title: "Quickest possible", evacuation: fastest },
     Approach { title: "Proposed signs", evacuation: signed },
     Approach { title: "Nearest-exit signs", evacuation: nearest },
   ]
+  if todays_flow is some(evacuation) {
+    approaches.push(Approach { title: "Today's signs", evacuation })
+  }
 
   gains = widening.rank(district, fastest, options.widen)
   var sections: List<Text> = [
     head_count,
     report.times(district, approaches),
     report.given_away(district, fastest, signed),
-    report.stairs_to_widen(district, fastest, options.widen, gains),
-    report.exits(district, approaches),
   ]
-  if report.sign_list(district, proposed_signs) is some(section) { sections.push(section) }
+  if today is some(signs)
+      and report.turned_back(district, signs.turned_back(district)) is some(section) {
+    sections.push(section)
+  }
+
+  sections.push(report.stairs_to_widen(district, fastest, options.widen, gains))
+  sections.push(report.exits(district, approaches))
+  if report.sign_list(district, proposed_signs, today) is some(section) { sections.push(section) }
   sections.join("\n")
 }
 
@@ -158,7 +168,7 @@ fn answer(plan_bytes: [u8], options: Options) -> Text {
   hung = if planned.has_sign_lines() { some(TodaysSigns.of(planned)) } else { none }
   district = planned.with_closed(options.close)
   match options.show {
-    :report => full_report(district, options)
+    :report => full_report(district, hung, options)
     :passages => listings.passages(district)
     :quickest => listings.moves(district, quickest.solve(district, options.max_steps))
     :signed => {

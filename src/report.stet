@@ -3,6 +3,7 @@ import unicode
 import ./district { District, Measure }
 import ./evacuation { Evacuation }
 import ./signs { Signs }
+import ./today { TodaysSigns }
 import ./widening { Gain }
 
 // One way of emptying the district, under the name that the report gives it.
@@ -79,6 +80,16 @@ pub fn given_away(district: District, quickest: Evacuation, signed: Evacuation) 
   "The proposed signs give away {clock(district, lost)}, or {percent}% of the quickest time.\n{note}"
 }
 
+// `counts` has how many turn back at each place. It's none if nobody does.
+pub fn turned_back(district: District, counts: [Int]) -> Text? {
+  var rows: List<List<Text>> = [["TURNED BACK AT", "People"]]
+  for at, people in counts {
+    if people > 0 { rows.push([district.places[at].name, people.with_commas()]) }
+  }
+
+  if rows.size == 1 { none } else { number_table(rows) }
+}
+
 pub fn stairs_to_widen(
   district: District,
   quickest: Evacuation,
@@ -129,7 +140,7 @@ pub fn exits(district: District, approaches: [Approach]) -> Text {
 
 // A place with a single passage, such as a shop with one door, needs no sign. It's none if that's
 // so of them all.
-pub fn sign_list(district: District, signs: Signs) -> Text? {
+pub fn sign_list(district: District, signs: Signs, today: TodaysSigns?) -> Text? {
   var passage_counts = List.filled(district.places.size, 0)
   for passage in district.passages {
     passage_counts[passage.from] += 1
@@ -137,14 +148,21 @@ pub fn sign_list(district: District, signs: Signs) -> Text? {
   }
 
   var rows: List<List<Text>> = [["PROPOSED SIGN AT", "Take", "To", "For exit"]]
+  if today is not none { rows[0].push("Today") }
   for at, place in district.places {
     if passage_counts[at] > 1 and signs.at[at] is some(sign) {
-      rows.push([
+      var row: List<Text> = [
         place.name,
         district.passages[sign.passage].name,
         district.places[sign.to].name,
         district.places[signs.destination(at)].name,
-      ])
+      ]
+      if today is some(hung) {
+        now = hung.at[at] else panic("a place with a way out has a sign today")
+        row.push(if now == sign { "same" } else { district.passages[now.passage].name })
+      }
+
+      rows.push(row)
     }
   }
 
