@@ -51,7 +51,12 @@ spec fn is_what_signs_give(signs: Signs, district: District, evacuation: Evacuat
     and is_quickest_under(signs, district, evacuation)
 }
 
-// `today` is none for a plan with no sign line, whose report leaves today's signs out.
+// Here and below, `today` is none for a plan with no sign line.
+fn propose(district: District, today: TodaysSigns?, max_steps: Int) -> Signs {
+  rival = if today is some(signs) { signs.as_proposal(district) } else { none }
+  sign_search.improve(district, nearest_exit_signs(district), max_steps, rival)
+}
+
 fn full_report(district: District, today: TodaysSigns?, options: Options) -> Text {
   claim before report.head_count(_, counted) { is_real(district, counted) }
   claim before report.times(_, rows) {
@@ -101,7 +106,7 @@ fn full_report(district: District, today: TodaysSigns?, options: Options) -> Tex
   if fastest.reached == 0 { return head_count }
 
   nearest_signs = nearest_exit_signs(district)
-  proposed_signs = sign_search.improve(district, nearest_signs, options.max_steps)
+  proposed_signs = propose(district, today, options.max_steps)
   nearest = crowd.follow(district, nearest_signs, options.max_steps)
   signed = crowd.follow(district, proposed_signs, options.max_steps)
   todays_flow = today.map(signs => turning_back.follow(district, signs, options.max_steps))
@@ -141,7 +146,7 @@ fn answer(plan_bytes: [u8], options: Options) -> Text {
     } else if options.show == :today {
       turning_back.follow(district, _, _) returned evacuation
     } else {
-      any sign_search.improve(_, _, _) returned signs {
+      any sign_search.improve(_, _, _, _) returned signs {
         is_what_signs_give(signs, district, evacuation)
       }
     }
@@ -159,7 +164,7 @@ fn answer(plan_bytes: [u8], options: Options) -> Text {
   }
 
   // The search never returns slower signs than it starts from, so it has to start from these.
-  claim before sign_search.improve(district, start, _) { are_nearest(start, district) }
+  claim before sign_search.improve(district, start, _, _) { are_nearest(start, district) }
 
   planned = plan.parse(plan_bytes.utf8() else fail NotUtf8 {})
   if not planned.places.any(place => place.is_area) { fail NoArea {} }
@@ -172,7 +177,7 @@ fn answer(plan_bytes: [u8], options: Options) -> Text {
     :passages => listings.passages(district)
     :quickest => listings.moves(district, quickest.solve(district, options.max_steps))
     :signed => {
-      signs = sign_search.improve(district, nearest_exit_signs(district), options.max_steps)
+      signs = propose(district, hung, options.max_steps)
       listings.moves(district, crowd.follow(district, signs, options.max_steps))
     }
     :today => {

@@ -111,44 +111,45 @@ test "even one person, one step or one second is reported" with scenarios {
   })
 }
 
+const two_crowds_plan = """
+  junction a1
+  junction a2
+  junction a3
+  junction a4
+  area b1 people=2000
+  junction b2
+  junction b3
+  junction b4
+  junction c1
+  area c2 people=1200
+  junction c3
+  junction c4
+  corridor a1-b1 a1 b1 length=15 width=4
+  corridor a1-a2 a1 a2 length=25 width=2
+  corridor a2-b2 a2 b2 length=15 width=4
+  corridor a2-a3 a2 a3 length=40 width=3
+  corridor a3-b3 a3 b3 length=40 width=3
+  corridor a3-a4 a3 a4 length=30 width=2
+  corridor a4-b4 a4 b4 length=25 width=6
+  corridor b1-c1 b1 c1 length=50 width=3
+  corridor b1-b2 b1 b2 length=40 width=6
+  corridor b2-c2 b2 c2 length=35 width=3
+  corridor b2-b3 b2 b3 length=30 width=3
+  corridor b3-c3 b3 c3 length=15 width=2
+  corridor b3-b4 b3 b4 length=30 width=2
+  corridor b4-c4 b4 c4 length=25 width=6
+  corridor c1-c2 c1 c2 length=25 width=3
+  corridor c2-c3 c2 c3 length=25 width=4
+  corridor c3-c4 c3 c4 length=40 width=6
+  exit X1
+  stairs X1 b3 X1 length=18 width=3
+  exit X2
+  stairs X2 a1 X2 length=18 width=2
+  exit X3
+  stairs X3 b1 X3 length=18 width=2
+  """
+
 test "the best signs for two crowds leave one flight of stairs unused" with scenarios {
-  input = """
-    junction a1
-    junction a2
-    junction a3
-    junction a4
-    area b1 people=2000
-    junction b2
-    junction b3
-    junction b4
-    junction c1
-    area c2 people=1200
-    junction c3
-    junction c4
-    corridor a1-b1 a1 b1 length=15 width=4
-    corridor a1-a2 a1 a2 length=25 width=2
-    corridor a2-b2 a2 b2 length=15 width=4
-    corridor a2-a3 a2 a3 length=40 width=3
-    corridor a3-b3 a3 b3 length=40 width=3
-    corridor a3-a4 a3 a4 length=30 width=2
-    corridor a4-b4 a4 b4 length=25 width=6
-    corridor b1-c1 b1 c1 length=50 width=3
-    corridor b1-b2 b1 b2 length=40 width=6
-    corridor b2-c2 b2 c2 length=35 width=3
-    corridor b2-b3 b2 b3 length=30 width=3
-    corridor b3-c3 b3 c3 length=15 width=2
-    corridor b3-b4 b3 b4 length=30 width=2
-    corridor b4-c4 b4 c4 length=25 width=6
-    corridor c1-c2 c1 c2 length=25 width=3
-    corridor c2-c3 c2 c3 length=25 width=4
-    corridor c3-c4 c3 c4 length=40 width=6
-    exit X1
-    stairs X1 b3 X1 length=18 width=3
-    exit X2
-    stairs X2 a1 X2 length=18 width=2
-    exit X3
-    stairs X3 b1 X3 length=18 width=2
-    """
   stdout = """
     People underground  3,200
     Reach the street    3,200
@@ -187,7 +188,7 @@ test "the best signs for two crowds leave one flight of stairs unused" with scen
 
     """
   with_tool(() => {
-    expect run_command("-", input: input) == CommandResult { stdout }
+    expect run_command("-", input: two_crowds_plan) == CommandResult { stdout }
   })
 }
 
@@ -959,5 +960,46 @@ test "people who follow today's signs one by one give the printed numbers" (
     }
 
     expect rows_under(report, "TURNED BACK AT") == turned_rows
+  })
+}
+
+// The search alone misses these signs, which are the best there are. Nobody passes the last two.
+const two_crowds_signs = """
+  sign b1 b1-b2
+  sign b2 b2-b3
+  sign b3 X1
+  sign c2 c2-c3
+  sign c3 c3-c4
+  sign c4 b4-c4
+  sign b4 a4-b4
+  sign a4 a3-a4
+  sign a3 a2-a3
+  sign a2 a1-a2
+  sign a1 X2
+  sign porch porch-stairs
+  sign c1 porch-door
+  """
+
+test "in a large district, today's signs are proposed if they beat the search" with scenarios {
+  var large = """
+    {two_crowds_plan}
+    junction porch
+    corridor porch-door c1 porch length=5 width=1
+    stairs porch-stairs porch X3 length=900 width=1
+    """
+  for at in 0..10 { large.add("\ncorridor street-{at} X1 X2 length=5 width=1") }
+
+  input = "{large}\n{two_crowds_signs}"
+  closing = each("", " --close porch-stairs")
+  with_tool(() => {
+    unaided = rows_under(run_command("-{closing}", input: large).stdout, "MINUTES")
+    expect unaided[1][4] != "15:20"
+
+    report = run_command("-{closing}", input: input).stdout
+    times = rows_under(report, "MINUTES")
+    expect report.contains("too large") and not report.contains("TURNED")
+    expect times[1][2..] == ["8:55", "13:45", "15:20"] and times[3][2..] == times[1][2..]
+    expect run_command("-{closing} --show signed", input: input)
+      == run_command("-{closing} --show today", input: input)
   })
 }

@@ -165,8 +165,9 @@ fn polished(district: District, signs: Signs, choices: [Size], max_steps: Int) -
   (search.score(), crowd.signs_along(district, search.crowd.network, search.crowd.signed_ways))
 }
 
-// The signs in `start` have to empty the district within `max_steps`.
-pub fn improve(district: District, start: Signs, max_steps: Int) -> Signs {
+// The signs in `start` have to empty the district within `max_steps`. The result is never worse
+// than them, or than the `rival`, which is only used if it beats what the search finds.
+pub fn improve(district: District, start: Signs, max_steps: Int, rival: Signs? = none) -> Signs {
   claim if succeeds {
     result == start or (result.suit(district) and result.cover(district))
   }
@@ -184,7 +185,19 @@ pub fn improve(district: District, start: Signs, max_steps: Int) -> Signs {
   })
 
   (score, found) = results.min_by(((score, _)) => score) else panic("there's a run")
-  if not district.is_small() { return found }
-  best = best_signs.beating(district, found, score, max_steps) else return found
-  polished(district, best, choices, max_steps).1
+  better = if district.is_small() {
+    best_signs.beating(district, found, score, max_steps)
+  } else if rival is some(signs) and beats(district, signs, score, max_steps) {
+    rival
+  } else {
+    none
+  }
+
+  polished(district, better else return found, choices, max_steps).1
+}
+
+// The score is that of signs that need no more than `max_steps`, so any that need more are worse.
+fn beats(district: District, signs: Signs, score: Score, max_steps: Int) -> Bool {
+  start = Crowd.new(district, signs, max_steps) catch _ { return false }
+  Search.new(start).score() < score
 }

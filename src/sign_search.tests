@@ -7,6 +7,7 @@ import ./plan
 import ./quickest
 import ./samples
 import ./signs { Sign }
+import ./today { TodaysSigns }
 
 fn search(district: District) -> Signs { improve(district, nearest_exit_signs(district), 1000) }
 
@@ -88,6 +89,38 @@ test "it passes over turns that would take more steps than it's allowed" (seed: 
   nearest = nearest_exit_signs(district)
   max_steps = steps_with(district, nearest)
   expect steps_with(district, improve(district, nearest, max_steps)) <= max_steps
+}
+
+fn score_of(district: District, signs: Signs) -> (Int, Int) {
+  (steps, person_steps, _) = model.cost_of(district, signs.at)
+  (steps, person_steps)
+}
+
+test "a rival's signs are never better than the result, and change it only if they would be" (
+  seed: u64,
+) {
+  set_time_limit(120s)
+  small = samples.grid(seed, 3, 3)
+  large = sized(small, true)
+  alone = search(large)
+  best = copy search(small).at + [none, none]
+  for at in [best, copy nearest_exit_signs(large).at] {
+    rival = Signs.of(large, at) else panic("these lead out")
+    found = improve(large, nearest_exit_signs(large), 1000, rival)
+    expect score_of(large, found) <= score_of(large, rival)
+    expect found == alone or score_of(large, rival) < score_of(large, alone)
+  }
+}
+
+test "a rival that takes more steps than are allowed is passed over" {
+  district =
+    sized(hall_with(10, arcade("near", 0, 1, "north") + arcade("far", 30, 1, "south")), true)
+  nearest = nearest_exit_signs(district)
+  var planned = copy district
+  for at, passage in district.passages[1..32] { planned.places[passage.from].sign = at + 1 }
+  rival = TodaysSigns.of(planned).as_proposal(district) else panic("nobody turns back")
+  expect steps_with(district, rival) == 41
+  expect improve(district, nearest, 11, rival) == improve(district, nearest, 11)
 }
 
 test "a crowd is sent past narrow stairs, and an empty corner gets the shortest walk" {

@@ -67,3 +67,18 @@ pub fn TodaysSigns.turned_back(self, district: District) -> List<Int> {
 
   counts
 }
+
+// Signs that could be proposed, and that move everyone just as today's do. It's none if anyone
+// turns back. Otherwise nobody passes a sign that leads to a blocked one, so each of those can give
+// way to the nearest-exit sign.
+pub fn TodaysSigns.as_proposal(self, district: District) -> Signs? {
+  if @turned_back(district).any(people => people > 0) { return none }
+
+  unblocked = @unblocked(district)
+  var at = copy nearest_exit_signs(district).at
+  for place, sign in unblocked.at {
+    if district.places[unblocked.destination(place)].is_exit { at[place] = sign }
+  }
+
+  Signs.of(district, at) else panic("the signs that were made from today's failed their check")
+}

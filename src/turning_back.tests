@@ -1,3 +1,4 @@
+import ./crowd
 import ./listings
 import ./model
 import ./samples
@@ -25,5 +26,20 @@ test "it gives up just when the flow takes more steps than it's allowed" (seed: 
   expect follow(district, today, steps).steps() == steps
   if steps > 0 {
     expect follow(district, today, steps - 1) fails :for_todays_signs
+  }
+}
+
+test "unless someone turns back, today's signs make a proposal with just the same flow" (
+  seed: u64,
+) {
+  planned = samples.with_sign_lines(each(samples.tangle(seed, 9), samples.grid(seed, 2, 3)), seed)
+  today = TodaysSigns.of(planned)
+  for passage in planned.passages {
+    district = planned.with_closed([passage.name])
+    if today.as_proposal(district) is some(signs) {
+      expect crowd.follow(district, signs, 1000).moves == follow(district, today, 1000).moves
+    } else {
+      expect model.walk_out_today(planned, district).turned_back.sum() > 0
+    }
   }
 }
