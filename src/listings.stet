@@ -1,7 +1,8 @@
-// The detail behind the report, as CSV.
+// The detail behind the report, as CSV or as lines of a plan.
 import csv
 import ./district { District }
 import ./evacuation { Evacuation }
+import ./signs { Signs }
 
 pub fn passages(district: District) -> Text {
   var writer = csv.Writer.for_people(',', line_ending: :lf)
@@ -38,4 +39,13 @@ pub fn moves(district: District, evacuation: Evacuation) -> Text {
   }
 
   writer.take_text()
+}
+
+pub fn sign_lines(district: District, signs: Signs) -> Text {
+  var lines = ""
+  for (at, sign) in signs.needed(district) {
+    lines.add("sign {district.places[at].name} {district.passages[sign.passage].name}\n")
+  }
+
+  lines
 }

@@ -25,7 +25,7 @@ data Options {
   plan: cli.FileOrDash,       // the district's plan, or - for standard input
   close: List<Text>,          // treat this passage as closed
   widen: Measure = 1,         // how many metres to try adding to each flight of stairs
-  show: Show = :report,       // what to print; all but the report are CSV
+  show: Show = :report,       // what to print; all but report and proposed are CSV
   max_steps: Size = 100_000,  // give up on an evacuation that takes more time steps than this
 }
 
@@ -33,7 +33,7 @@ Options is cli.Cli {
   plan as "PLAN", close as "--close NAME", widen as "--widen METRES", show as "--show"
 }
 
-type Show = report | passages | quickest | signed | today
+type Show = report | passages | quickest | signed | today | proposed
 type NotUtf8 {}
 type NoArea {}
 
@@ -183,6 +183,13 @@ fn answer(plan_bytes: [u8], options: Options) -> Text {
     :today => {
       signs = hung else TodaysSigns.of(planned)
       listings.moves(district, turning_back.follow(district, signs, options.max_steps))
+    }
+    :proposed => {
+      signs = propose(district, hung, options.max_steps)
+
+      // If nobody gets out, the report lists no signs.
+      if crowd.follow(district, signs, options.max_steps).reached == 0 { return "" }
+      listings.sign_lines(district, signs)
     }
   }
 }

@@ -581,7 +581,8 @@ test "whatever part of a plan is left, it's accepted just when it has an area" (
   with_tool(() => {
     run = run_command("- --show {show.name}", input: input)
     if parts.has(:area) or parts.has(:empty_area) {
-      expect run.exit_code == 0 and not run.stdout.is_empty()
+      // No place here needs a sign.
+      expect run.exit_code == 0 and run.stdout.is_empty() == (show == :proposed)
     } else {
       expect run == refusal(1, no_area)
     }
@@ -1001,5 +1002,36 @@ test "in a large district, today's signs are proposed if they beat the search" w
     expect times[1][2..] == ["8:55", "13:45", "15:20"] and times[3][2..] == times[1][2..]
     expect run_command("-{closing} --show signed", input: input)
       == run_command("-{closing} --show today", input: input)
+  })
+}
+
+test "lists the proposed signs as lines of a plan" with scenarios {
+  with_tool(() => {
+    expect run_command("- --show proposed --close W", input: gates_and_cafe_plan)
+      == CommandResult { stdout: "sign gates east-walk\nsign west west-walk\nsign east E\n" }
+
+    // A spreadsheet would take this name for a formula, but a plan doesn't.
+    expect run_command("- --show proposed", input: small_plan.replace("S1", "-1F"))
+      == CommandResult { stdout: "sign hall -1F\n" }
+
+    // With nobody to get out, the report has only the head count.
+    empty = small_plan.replace("=180", "=0").replace("=6", "=0")
+    expect run_command("- --show proposed", input: empty) == CommandResult {}
+  })
+}
+
+test "the report's signs, hung in place of the plan's, move everyone as they were said to" (
+  seed: u64,
+  to_close: u8,
+) with scenarios {
+  bare = samples.tangle(seed, 9)
+  input = model.plan_text(samples.with_sign_lines(bare, seed))
+  command = "- --close {bare.passages[Int(to_close) % bare.passages.size].name}"
+  with_tool(() => {
+    lines = run_command("{command} --show proposed", input: input).stdout
+    listed = rows_under(run_command(command, input: input).stdout, "PROPOSED SIGN AT")
+    expect lines == listed.map(row => "sign {row[0]} {row[1]}\n").join("")
+    expect run_command("{command} --show today", input: model.plan_text(bare) + lines)
+      == run_command("{command} --show signed", input: input)
   })
 }

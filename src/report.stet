@@ -138,32 +138,23 @@ pub fn exits(district: District, approaches: [Approach]) -> Text {
   number_table(rows)
 }
 
-// A place with a single passage, such as a shop with one door, needs no sign. It's none if that's
-// so of them all.
+// It's none if no place needs a sign.
 pub fn sign_list(district: District, signs: Signs, today: TodaysSigns?) -> Text? {
-  var passage_counts = List.filled(district.places.size, 0)
-  for passage in district.passages {
-    passage_counts[passage.from] += 1
-    passage_counts[passage.to] += 1
-  }
-
   var rows: List<List<Text>> = [["PROPOSED SIGN AT", "Take", "To", "For exit"]]
   if today is not none { rows[0].push("Today") }
-  for at, place in district.places {
-    if passage_counts[at] > 1 and signs.at[at] is some(sign) {
-      var row: List<Text> = [
-        place.name,
-        district.passages[sign.passage].name,
-        district.places[sign.to].name,
-        district.places[signs.destination(at)].name,
-      ]
-      if today is some(hung) {
-        now = hung.at[at] else panic("a place with a way out has a sign today")
-        row.push(if now == sign { "same" } else { district.passages[now.passage].name })
-      }
-
-      rows.push(row)
+  for (at, sign) in signs.needed(district) {
+    var row: List<Text> = [
+      district.places[at].name,
+      district.passages[sign.passage].name,
+      district.places[sign.to].name,
+      district.places[signs.destination(at)].name,
+    ]
+    if today is some(hung) {
+      now = hung.at[at] else panic("a place with a way out has a sign today")
+      row.push(if now == sign { "same" } else { district.passages[now.passage].name })
     }
+
+    rows.push(row)
   }
 
   if rows.size == 1 { none } else { unicode.format_table(rows, []) }

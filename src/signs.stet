@@ -80,6 +80,23 @@ pub spec fn Signs.cover(self, district: District) -> Bool {
   }
 }
 
+// The signs to list, each with its place. A place with a single passage, such as a shop with one
+// door, needs no sign.
+pub fn Signs.needed(self, district: District) -> List<(Size, Sign)> {
+  var passage_counts = List.filled(district.places.size, 0)
+  for passage in district.passages {
+    passage_counts[passage.from] += 1
+    passage_counts[passage.to] += 1
+  }
+
+  var needed = List<(Size, Sign)>()
+  for place, count in passage_counts {
+    if count > 1 and @at[place] is some(sign) { needed.push((place, sign)) }
+  }
+
+  needed
+}
+
 // All the places, each before the one that its sign points to.
 pub fn Signs.farthest_first(self) -> List<Size> {
   List.filled_by(@at.size, place => Size(place)).sorted_by(place => -@signs_left[place])
