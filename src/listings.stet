@@ -2,6 +2,7 @@
 import csv
 import ./district { District }
 import ./evacuation { Evacuation }
+import ./losses { Loss }
 import ./signs { Signs }
 
 pub fn passages(district: District) -> Text {
@@ -35,6 +36,22 @@ pub fn moves(district: District, evacuation: Evacuation) -> Text {
       district.places[move.to].name,
       "{move.people}",
       "{move.arrival_step(district) + 1}",
+    ])
+  }
+
+  writer.take_text()
+}
+
+pub fn lost_stairs(district: District, losses: [Loss]) -> Text {
+  var writer = csv.Writer.for_people(',', line_ending: :lf)
+  writer.write_row(["stairs", "cut_off", "turned_back", "quickest_seconds", "today_seconds"])
+  for loss in losses {
+    writer.write_row([
+      district.passages[loss.stairs].name,
+      "{loss.cut_off}",
+      "{loss.turned_back}",
+      "{loss.quickest_steps * district.step}",
+      "{loss.today_steps * district.step}",
     ])
   }
 

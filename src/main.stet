@@ -7,6 +7,7 @@ import ./cut { is_quickest }
 import ./district { District, Measure, UnknownPassage }
 import ./evacuation { Evacuation }
 import ./listings
+import ./losses
 import ./nearest_exit { are_nearest, nearest_exit_signs }
 import ./network { TooManySteps }
 import ./plan
@@ -33,7 +34,7 @@ Options is cli.Cli {
   plan as "PLAN", close as "--close NAME", widen as "--widen METRES", show as "--show"
 }
 
-type Show = report | passages | quickest | signed | today | proposed
+type Show = report | passages | quickest | signed | today | losses | proposed
 type NotUtf8 {}
 type NoArea {}
 
@@ -183,6 +184,10 @@ fn answer(plan_bytes: [u8], options: Options) -> Text {
     :today => {
       signs = hung else TodaysSigns.of(planned)
       listings.moves(district, turning_back.follow(district, signs, options.max_steps))
+    }
+    :losses => {
+      signs = hung else TodaysSigns.of(planned)
+      listings.lost_stairs(district, losses.rank(district, signs, options.max_steps))
     }
     :proposed => {
       signs = propose(district, hung, options.max_steps)

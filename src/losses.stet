@@ -1,0 +1,42 @@
+// What it would cost to lose each flight of stairs, found by solving the district again for each.
+import parallel
+import ./district { District }
+import ./quickest
+import ./today { TodaysSigns }
+import ./turning_back
+
+// What happens if this flight of stairs is closed too. The times are clearing times.
+pub data Loss {
+  stairs: Size,
+  cut_off: Int,
+  turned_back: Int,
+  quickest_steps: Int,
+  today_steps: Int,
+}
+
+// Every open flight of stairs. They're ranked by the people cut off, then by the time under today's
+// signs, and then by their order in the plan.
+pub fn rank(district: District, today: TodaysSigns, max_steps: Int) -> List<Loss> {
+  var flights = List<Size>()
+  for at, passage in district.passages {
+    if passage.kind == :stairs and not passage.is_closed { flights.push(at) }
+  }
+
+  losses = parallel.map(flights, stairs => loss_of(district, today, stairs, max_steps))
+  losses.sorted_by(loss => (-loss.cut_off, -loss.today_steps))
+}
+
+fn loss_of(district: District, today: TodaysSigns, stairs: Size, max_steps: Int) -> Loss {
+  without = district.with_closed([district.passages[stairs].name]) catch _ {
+    panic("the name is that of a passage")
+  }
+
+  fastest = quickest.solve(without, max_steps)
+  Loss {
+    stairs,
+    cut_off: fastest.cut_off,
+    turned_back: today.turned_back(without).sum(),
+    quickest_steps: fastest.steps(),
+    today_steps: turning_back.follow(without, today, max_steps).steps(),
+  }
+}
