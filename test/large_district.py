@@ -9,6 +9,7 @@ import math
 import os
 import random
 import re
+import resource
 import subprocess
 from collections import Counter
 from fractions import Fraction
@@ -105,3 +106,22 @@ signs = {at: passage for at, passage, _, _ in map(str.split, sign_rows)}
 assert len(signs) == ROWS * COLUMNS
 for move in signed_moves:
     assert move["passage"] == signs.get(move["from"], move["from"] + "-door"), move
+
+# Hang those signs, and lose each flight in turn. It takes about a second of processor time.
+lines += run("--show", "proposed").splitlines()
+assert list(csv.DictReader(io.StringIO(run("--show", "today")))) == signed_moves
+
+before = resource.getrusage(resource.RUSAGE_CHILDREN).ru_utime
+losses = list(csv.DictReader(io.StringIO(run("--show", "losses"))))
+assert resource.getrusage(resource.RUSAGE_CHILDREN).ru_utime - before < 30
+assert sorted(loss["stairs"] for loss in losses) == sorted(exits - {"X0"})
+
+worst = losses[0]
+report = run("--close", worst["stairs"])
+today_moves = list(csv.DictReader(io.StringIO(run("--close", worst["stairs"], "--show", "today"))))
+turned_rows = report.split("TURNED BACK AT")[1].split("\n\n")[0].splitlines()[1:]
+assert all(move["passage"] != worst["stairs"] for move in today_moves)
+assert int(worst["cut_off"]) == shut_in
+assert int(worst["turned_back"]) == sum(int(row.split()[1].replace(",", "")) for row in turned_rows)
+assert int(worst["quickest_seconds"]) == reported_seconds("Quickest possible")
+assert int(worst["today_seconds"]) == reported_seconds("Today's signs") == replay(today_moves)
