@@ -27,6 +27,24 @@ pub fn rank(district: District, today: TodaysSigns, max_steps: Int) -> List<Loss
 }
 
 fn loss_of(district: District, today: TodaysSigns, stairs: Size, max_steps: Int) -> Loss {
+  // The numbers come from the same calls as they would with `--close` and this flight's name.
+  claim if succeeds {
+    result.stairs == stairs
+      and any District.with_closed(base, names) returned closed {
+        base == district
+          and names == [district.passages[stairs].name]
+          and (any quickest.solve(solved, _) returned flow {
+            solved == closed
+              and result.cut_off == flow.cut_off
+              and result.quickest_steps == flow.steps()
+          })
+          and (any turning_back.follow(walked, signs, _) returned flow {
+            walked == closed and signs == today and result.today_steps == flow.steps()
+          })
+          and result.turned_back == today.turned_back(closed).sum()
+      }
+  }
+
   without = district.with_closed([district.passages[stairs].name]) catch _ {
     panic("the name is that of a passage")
   }

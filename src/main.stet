@@ -74,6 +74,28 @@ fn full_report(district: District, today: TodaysSigns?, options: Options) -> Tex
     }
   }
 
+  // Today's signs are timed in the district as `--close` left it, and they're only ever quicker
+  // than the proposed ones if someone turns back. That holds because it's checked below.
+  claim before report.times(_, rows) {
+    if today is some(signs) {
+      rows.size == 4
+        and rows[1].title == "Proposed signs"
+        and rows[3].title == "Today's signs"
+        and (any turning_back.follow(walked, followed, _) returned flow {
+          walked == district and followed == signs and rows[3].evacuation == flow
+        })
+        and (rows[1].evacuation.steps() <= rows[3].evacuation.steps()
+          or signs.turned_back(district).sum() > 0)
+    } else {
+      rows.size == 3
+    }
+  }
+
+  // No more people turn back than reach the street.
+  claim before report.turned_back(_, counts) {
+    any report.head_count(_, counted) returned _ { counts.sum() <= counted.reached }
+  }
+
   // The counts at each exit are those of the flows that were timed.
   claim before report.exits(_, rows) { report.times(_, rows) returned _ }
 
@@ -110,13 +132,23 @@ fn full_report(district: District, today: TodaysSigns?, options: Options) -> Tex
   proposed_signs = propose(district, today, options.max_steps)
   nearest = crowd.follow(district, nearest_signs, options.max_steps)
   signed = crowd.follow(district, proposed_signs, options.max_steps)
-  todays_flow = today.map(signs => turning_back.follow(district, signs, options.max_steps))
+  todays_flow = if today is some(signs) {
+    some(turning_back.follow(district, signs, options.max_steps))
+  } else {
+    none
+  }
+
+  turned_back = if today is some(signs) { signs.turned_back(district) } else { List<Int>() }
   var approaches: List<Approach> = [
     Approach { title: "Quickest possible", evacuation: fastest },
     Approach { title: "Proposed signs", evacuation: signed },
     Approach { title: "Nearest-exit signs", evacuation: nearest },
   ]
   if todays_flow is some(evacuation) {
+    if turned_back.sum() == 0 and evacuation.steps() < signed.steps() {
+      panic("the proposed signs are slower than today's")
+    }
+
     approaches.push(Approach { title: "Today's signs", evacuation })
   }
 
@@ -126,11 +158,7 @@ fn full_report(district: District, today: TodaysSigns?, options: Options) -> Tex
     report.times(district, approaches),
     report.given_away(district, fastest, signed),
   ]
-  if today is some(signs)
-      and report.turned_back(district, signs.turned_back(district)) is some(section) {
-    sections.push(section)
-  }
-
+  if report.turned_back(district, turned_back) is some(section) { sections.push(section) }
   sections.push(report.stairs_to_widen(district, fastest, options.widen, gains))
   sections.push(report.exits(district, approaches))
   if report.sign_list(district, proposed_signs, today) is some(section) { sections.push(section) }
@@ -163,6 +191,9 @@ fn answer(plan_bytes: [u8], options: Options) -> Text {
       stays_out_of(district, approach.evacuation.moves, options.close)
     }
   }
+
+  // `--close` never changes today's signs.
+  claim before TodaysSigns.of(planned) { plan.parse(_) returned planned }
 
   // The search never returns slower signs than it starts from, so it has to start from these.
   claim before sign_search.improve(district, start, _, _) { are_nearest(start, district) }

@@ -106,7 +106,7 @@ pub fn Signs.farthest_first(self) -> List<Size> {
 pub fn Signs.destination(self, start: Size) -> Size {
   require start < @at.size
   claim terminates
-  claim result < @at.size
+  claim result < @at.size and @at[result] is none
   claim every district: District {
     if @suit(district) and @at[start] is not none { district.places[result].is_exit }
   }

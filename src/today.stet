@@ -1,8 +1,9 @@
 // The signs that hang in the district today. Unlike the others, they don't turn when a passage is
 // closed.
 import ./district { District }
-import ./nearest_exit { nearest_exit_signs }
+import ./nearest_exit { are_nearest, nearest_exit_signs }
 import ./signs { Sign, Signs }
+import ./walkable { trapped }
 
 // Each place's sign, if any. One may point along a closed passage, or to a place with no way out.
 pub type TodaysSigns { pub readonly at: List<Sign?> }
@@ -12,6 +13,20 @@ pub data Circle { places: List<Text> }
 
 // `planned` is the district as its plan has it, before `--close`.
 pub fn TodaysSigns.of(planned: District) -> TodaysSigns {
+  claim if succeeds {
+    any nearest_exit_signs(_) returned nearest {
+      are_nearest(nearest, planned)
+        and result.at.size == planned.places.size
+        and every from, place in planned.places {
+          if place.sign is none {
+            result.at[from] == nearest.at[from]
+          } else {
+            result.at[from]?.passage == place.sign
+          }
+        }
+    }
+  }
+
   var at = copy nearest_exit_signs(planned).at
   for from, place in planned.places {
     number = place.sign else continue
@@ -43,9 +58,21 @@ fn first_circle(signs: [Sign?]) -> List<Size>? {
   none
 }
 
+spec fn is_blocked(district: District, sign: Sign) -> Bool {
+  sign.passage >= district.passages.size
+    or district.passages[sign.passage].is_closed
+    or not district.can_get_out(sign.to)
+}
+
 // The signs that people can follow, once `--close` has made this district from the planned one. The
 // others are blocked.
 pub fn TodaysSigns.unblocked(self, district: District) -> Signs {
+  claim result.at.size == @at.size
+  claim every place, sign in @at {
+    result.at[place]
+      == if sign is some(next) and not is_blocked(district, next) { sign } else { none }
+  }
+
   has_way_out = district.has_way_out()
   at = @at.map(sign => {
     Sign { passage, to } = try sign
@@ -57,10 +84,29 @@ pub fn TodaysSigns.unblocked(self, district: District) -> Signs {
 
 // How many people turn back at each place. They do so at the first blocked sign on their way.
 pub fn TodaysSigns.turned_back(self, district: District) -> List<Int> {
+  claim result.size == district.places.size
+  claim every count in result { count >= 0 }
+
+  // Nobody is counted twice, and nobody who's cut off is counted at all.
+  claim result.sum()
+    <= district.places.sum(place => place.people) - trapped(district, district.places.size)
+
+  // Nobody turns back at an exit, or at a sign that can be followed.
+  claim every place, count in result {
+    if count > 0 {
+      not district.places[place].is_exit
+        and place < @at.size
+        and (if @at[place] is some(sign) { is_blocked(district, sign) })
+    }
+  }
+
   unblocked = @unblocked(district)
   has_way_out = district.has_way_out()
   var counts = List.filled(district.places.size, 0)
   for start, place in district.places {
+    invariant counts.sum()
+      <= district.places[..start].sum(earlier => earlier.people) - trapped(district, start)
+
     end = unblocked.destination(start)
     if has_way_out[start] and not district.places[end].is_exit { counts[end] += place.people }
   }
