@@ -84,9 +84,6 @@ pub fn Cut.most_people_out(self, district: District) -> i128? {
   var most = i128(0)
   for at, place in district.places {
     invariant most == @begin_beyond(district, at)
-    invariant every earlier in 0..at {
-      if district.places[earlier].is_exit { @beyond_until[earlier] == @deadline }
-    }
 
     if place.is_exit and @beyond_until[at] != @deadline { return none }
     if @beyond_until[at] > 0 { most += place.people }

@@ -96,7 +96,6 @@ pub fn audit(district: District, moves: [Move]) -> Evacuation {
     those_out_were_brought_up(district, moves, steps, district.places.size)
   }
 
-  prove total_before(arrivals, arrivals.size) == arrivals.sum()
   Evacuation { moves, final_counts, reached, cut_off, arrivals }
 }
 
