@@ -82,12 +82,33 @@ pub fn TodaysSigns.unblocked(self, district: District) -> Signs {
   Signs.partial(at) else panic("closing a passage can't make a circle")
 }
 
+// How many people from the first `size` places have a way out, and are led by the signs to this
+// place and no further.
+spec fn ending_at(district: District, signs: Signs, place: Int, size: Int) -> Int {
+  if not 0 < size <= min(district.places.size, signs.at.size) { return 0 }
+  start = size - 1
+  ending_at(district, signs, place, start)
+    + if district.can_get_out(start) and signs.destination(start) == place {
+      district.places[start].people
+    } else {
+      0
+    }
+}
+
 // How many people turn back at each place. They do so at the first blocked sign on their way.
 pub fn TodaysSigns.turned_back(self, district: District) -> List<Int> {
   claim result.size == district.places.size
   claim every count in result { count >= 0 }
 
-  // Nobody is counted twice, and nobody who's cut off is counted at all.
+  // Each person is counted at one place at most: where the unblocked signs from their start end.
+  claim any TodaysSigns.unblocked(_, _) returned signs {
+    every at, place in district.places {
+      result[at]
+        == if place.is_exit { 0 } else { ending_at(district, signs, at, district.places.size) }
+    }
+  }
+
+  // So no more turn back than have a way out.
   claim result.sum()
     <= district.places.sum(place => place.people) - trapped(district, district.places.size)
 
@@ -106,6 +127,10 @@ pub fn TodaysSigns.turned_back(self, district: District) -> List<Int> {
   for start, place in district.places {
     invariant counts.sum()
       <= district.places[..start].sum(earlier => earlier.people) - trapped(district, start)
+    invariant every at in 0..counts.size {
+      counts[at]
+        == if district.places[at].is_exit { 0 } else { ending_at(district, unblocked, at, start) }
+    }
 
     end = unblocked.destination(start)
     if has_way_out[start] and not district.places[end].is_exit { counts[end] += place.people }
