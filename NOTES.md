@@ -1,7 +1,7 @@
 # Notes
 
 ## Open questions
-None.
+- Is it right that a sign which nobody passes is still changed if today's can't be followed to the street? The ticket asks for today's sign at every such place, but rules 3 and 4 come first. So a blocked sign is changed, and so are as few others as it takes to avoid a circle. Fitters may therefore be sent to a place that nobody passes, most often after `--close`.
 
 ## Rules that must always hold
 1. Every person is counted exactly once, as reaching an exit or as cut off.
@@ -18,6 +18,8 @@ None.
 12. Under today's signs, whatever is closed, everyone who has a way out reaches the street, and nobody turns back twice.
 13. Each row of `--show losses` agrees with a run that closes that flight by `--close`.
 14. Unless someone turns back, the proposed signs are never slower than today's.
+15. Leaving a sign as it is never changes a time or a count, or a proposed sign that anyone passes.
+16. A plan with no sign line has no sign left as it is: its report and listings have the search's signs, even with `--close`.
 
 ## Other rules
 - Measures run from 0.001 to 10,000 with at most three decimals, a step is 1 to 10,000 whole seconds, and an area holds at most a billion people. These ranges only keep the arithmetic exact.
@@ -31,9 +33,10 @@ None.
 - People who are cut off don't change the exit code. If nobody can get out, the report has only the head count.
 - Stairs have one speed, up or down. Give a flight that's walked downward its own `speed=`.
 - In the quickest flow nobody meets anyone head on. Several flows may be equally quick, so its counts at each exit are one answer among them.
-- Among signs with the same clearing time, the search prefers the least total time, and then shorter walks. That last is a preference even in a small district, and counts walks in whole steps.
+- Among signs with the same clearing time, the search prefers the least total time, and then shorter walks. That last is a preference even in a small district, and counts walks in whole steps. In a plan with a sign line, today's sign comes before a shorter walk where nobody passes.
 - One set of signs is slower than another if its clearing time is longer. Its times for half and 90% may be either longer or shorter.
-- Sign lines change the proposed signs only in a large district where nobody turns back, and today's signs beat the search's on clearing time or, in a tie, on total time. The proposal is then today's signs, improved one turn at a time.
+- Sign lines change the proposed signs that people pass only in a large district where nobody turns back, and today's signs beat the search's on clearing time or, in a tie, on total time. The proposal is then today's signs, improved one turn at a time.
+- Where nobody passes, a sign that has to change gets the one that the search found, unless that would cost another change or make a circle. It then prefers a shorter walk. So a blocked sign may be turned along a longer walk, if that lets its neighbour's stay.
 - Each flight of stairs is widened alone. They're ranked by the clearing time saved in the quickest flow, then by its average time saved, and then by their order in the plan. Those that save nobody any time aren't listed.
 - `--max-steps` also applies to the nearest-exit signs, from which the search starts. Today's signs count against it only where their flow is timed or listed: in the report, `--show today` and `--show losses`. If one lost flight takes too long, `--show losses` prints no rows at all.
 - If nobody can get out, the report lists no signs, so `--show proposed` prints nothing. It prints names as the plan has them, since it isn't CSV.
