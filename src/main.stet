@@ -18,6 +18,7 @@ import ./signed_flow { is_quickest_under, keeps_to }
 import ./signs { Signs }
 import ./today { Circle, TodaysSigns }
 import ./turning_back
+import ./unpassed
 import ./walkable { can_be_walked, stays_out_of }
 import ./widening
 
@@ -55,7 +56,8 @@ spec fn is_what_signs_give(signs: Signs, district: District, evacuation: Evacuat
 // Here and below, `today` is none for a plan with no sign line.
 fn propose(district: District, today: TodaysSigns?, max_steps: Int) -> Signs {
   rival = if today is some(signs) { signs.as_proposal(district) } else { none }
-  sign_search.improve(district, nearest_exit_signs(district), max_steps, rival)
+  found = sign_search.improve(district, nearest_exit_signs(district), max_steps, rival)
+  if today is some(signs) { unpassed.keep_todays_signs(district, found, signs) } else { found }
 }
 
 fn full_report(district: District, today: TodaysSigns?, options: Options) -> Text {
@@ -175,9 +177,7 @@ fn answer(plan_bytes: [u8], options: Options) -> Text {
     } else if options.show == :today {
       turning_back.follow(district, _, _) returned evacuation
     } else {
-      any sign_search.improve(_, _, _, _) returned signs {
-        is_what_signs_give(signs, district, evacuation)
-      }
+      any propose(_, _, _) returned signs { is_what_signs_give(signs, district, evacuation) }
     }
   }
 

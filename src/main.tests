@@ -1038,23 +1038,24 @@ test "the report's signs, hung in place of the plan's, move everyone as they wer
 
 const station_plan: [u8] = embed "../examples/station.plan"
 
+const station_signs = """
+  sign gates west-1
+  sign plaza main-2
+  sign north-west A1
+  sign north A2
+  sign north-east A3
+  sign east east-1
+  sign south-west C1
+  sign south south-1
+  sign south-east C2
+  sign ramen-street ramen-north
+  sign food-hall food-south
+  sign fashion-lane fashion-north
+
+  """
+
 test "tries losing each of the example station's stairways, under its proposed signs"
     with scenarios {
-  signs = """
-    sign gates west-1
-    sign plaza main-2
-    sign north-west A1
-    sign north A2
-    sign north-east A3
-    sign east east-1
-    sign south-west C1
-    sign south south-1
-    sign south-east C2
-    sign ramen-street ramen-north
-    sign food-hall food-south
-    sign fashion-lane fashion-north
-
-    """
   stdout = """
     stairs,cut_off,turned_back,quickest_seconds,today_seconds
     bar-steps,96,0,320,490
@@ -1068,8 +1069,10 @@ test "tries losing each of the example station's stairways, under its proposed s
     """
   with_tool(() => {
     station = station_plan.utf8_lossy()
-    expect run_command("- --show proposed", input: station) == CommandResult { stdout: signs }
-    expect run_command("- --show losses", input: station + signs) == CommandResult { stdout }
+    expect run_command("- --show proposed", input: station)
+      == CommandResult { stdout: station_signs }
+    expect run_command("- --show losses", input: station + station_signs)
+      == CommandResult { stdout }
   })
 }
 
@@ -1131,5 +1134,248 @@ test "each lost flight's row agrees with runs that close it, and the worst come 
 
     listing = run_command("- --close {closed} --show losses", input: input).stdout
     expect listing.lines()[1..].map(line => copy line) == rows.sorted().map(row => row.3)
+  })
+}
+
+const empty_cafe_plan = """
+  area gates people=150
+  area cafe people=0
+  junction west
+  junction east
+  exit W
+  exit E
+  corridor west-walk gates west length=20 width=2
+  corridor east-walk gates east length=30 width=3
+  corridor cafe-west cafe west length=25 width=1
+  corridor cafe-east cafe east length=5 width=1
+  stairs W west W length=9 width=1.5
+  stairs E east E length=9 width=3
+  sign cafe cafe-west
+  """
+
+test "today's sign is left where nobody passes, but not if even one person does" with scenarios {
+  stdout = """
+    People underground  150
+    Reach the street    150
+    Cut off               0
+
+    MINUTES TO THE STREET  Half   90%   All
+    Quickest possible      1:10  1:25  1:30
+    Proposed signs         1:20  1:45  1:50
+    Nearest-exit signs     1:45  2:35  2:45
+    Today's signs          1:45  2:35  2:45
+
+    The proposed signs give away 0:20, or 22.2% of the quickest time.
+
+    STAIRS TO WIDEN BY 1 m  Width now  Quickest time  Saves  Per person
+    W                           1.5 m           1:20   0:10       5.6 s
+    E                             3 m           1:20   0:10       3.5 s
+
+    PEOPLE AT EACH EXIT  Quickest possible  Proposed signs  Nearest-exit signs  Today's signs
+    W                                   59               0                 150            150
+    E                                   91             150                   0              0
+
+    PROPOSED SIGN AT  Take       To    For exit  Today
+    gates             east-walk  east  E         west-walk
+    cafe              cafe-west  west  W         same
+    west              W          W     W         same
+    east              E          E     E         same
+
+    """
+  with_tool(() => {
+    expect run_command("-", input: empty_cafe_plan) == CommandResult { stdout }
+    expect run_command("- --show proposed", input: empty_cafe_plan.replace("people=0", "people=1"))
+      == CommandResult {
+        stdout: "sign gates east-walk\nsign cafe cafe-east\nsign west W\nsign east E\n",
+      }
+  })
+}
+
+test "signs that are left may lead through each other, to the exit of a sign that's changed"
+    with scenarios {
+  input = """
+    area hall people=120
+    junction lockers
+    junction arcade
+    exit A
+    exit B
+    exit C
+    stairs A hall A length=9 width=1
+    stairs B hall B length=13 width=3
+    stairs C lockers C length=9 width=1
+    corridor narrow arcade hall length=20 width=1
+    corridor back lockers arcade length=40 width=1
+    sign lockers back
+    sign arcade narrow
+    """
+  stdout = """
+    People underground  120
+    Reach the street    120
+    Cut off               0
+
+    MINUTES TO THE STREET  Half   90%   All
+    Quickest possible      0:50  1:00  1:05
+    Proposed signs         0:55  1:15  1:20
+    Nearest-exit signs     1:35  2:35  2:50
+    Today's signs          1:35  2:35  2:50
+
+    The proposed signs give away 0:15, or 23.1% of the quickest time.
+
+    STAIRS TO WIDEN BY 1 m  Width now  Quickest time  Saves  Per person
+    A                             1 m           0:55   0:10       5.9 s
+    B                             3 m           1:00   0:05       3.5 s
+
+    PEOPLE AT EACH EXIT  Quickest possible  Proposed signs  Nearest-exit signs  Today's signs
+    A                                   36               0                 120            120
+    B                                   84             120                   0              0
+    C                                    0               0                   0              0
+
+    PROPOSED SIGN AT  Take    To      For exit  Today
+    hall              B       B       B         A
+    lockers           back    arcade  B         same
+    arcade            narrow  hall    B         same
+
+    """
+  with_tool(() => {
+    expect run_command("-", input: input) == CommandResult { stdout }
+  })
+}
+
+test "no sign in the example station is changed when only the gates have people" with scenarios {
+  var early = ""
+  for line in station_plan.utf8_lossy().lines() {
+    is_emptied = line.starts_with("area ") and not line.starts_with("area gates ")
+    early.add(if is_emptied { "{line.cut('=').0}=0\n" } else { "{line}\n" })
+  }
+
+  with_tool(() => {
+    expect run_command("- --show proposed", input: early + station_signs)
+      == CommandResult { stdout: station_signs }
+  })
+}
+
+test "a sign with no line of its own is left too, but only in a plan with a sign line"
+    with scenarios {
+  input = """
+    area hall people=80
+    junction annex
+    exit A
+    exit B
+    exit C
+    stairs A hall A length=9 width=2
+    stairs B hall B length=36 width=2
+    stairs C annex C length=27 width=1
+    corridor link annex hall length=10 width=1
+    sign hall A
+    """
+  stdout = """
+    People underground  80
+    Reach the street    80
+    Cut off              0
+
+    MINUTES TO THE STREET  Half   90%   All
+    Quickest possible      1:35  1:45  1:50
+    Proposed signs         1:45  2:00  2:05
+    Nearest-exit signs     2:00  2:40  2:50
+    Today's signs          2:00  2:40  2:50
+
+    The proposed signs give away 0:15, or 13.6% of the quickest time.
+
+    TURNED BACK AT  People
+    hall                80
+
+    STAIRS TO WIDEN BY 1 m  Width now  Quickest time  Saves  Per person
+    C                             1 m           1:45   0:05       4.4 s
+    B                             2 m           1:45   0:05       2.9 s
+
+    PEOPLE AT EACH EXIT  Quickest possible  Proposed signs  Nearest-exit signs  Today's signs
+    A                                    0               0                   0              0
+    B                                   52              80                   0              0
+    C                                   28               0                  80             80
+
+    PROPOSED SIGN AT  Take  To    For exit  Today
+    hall              B     B     B         A
+    annex             link  hall  B         same
+
+    """
+  with_tool(() => {
+    expect run_command("- --close A", input: input) == CommandResult { stdout }
+    expect run_command("- --close A --show proposed", input: input.replace("sign hall A", ""))
+      == CommandResult { stdout: "sign hall B\nsign annex C\n" }
+  })
+}
+
+test "signs are left in a large district too" with scenarios {
+  var input = """
+    area hall people=60
+    exit A
+    exit B
+    stairs A hall A length=9 width=1
+    stairs B hall B length=13 width=3
+
+    """
+  for at in 1..=26 { input.add("junction j{at}\n") }
+  input.add("exit Z\ncorridor c1 hall j1 length=10 width=2\n")
+  for at in 2..=26 {
+    input.add("corridor c{at} j{at - 1} j{at} length=10 width=2\n")
+  }
+
+  input.add("stairs Z j26 Z length=9 width=2\n")
+  for at in 3..=15 { input.add("sign j{at} c{at + 1}\n") }
+
+  var stdout = "sign hall B\nsign j1 c1\nsign j2 c2\n"
+  for at in 3..=25 { stdout.add("sign j{at} c{at + 1}\n") }
+  stdout.add("sign j26 Z\n")
+  with_tool(() => {
+    expect run_command("- --show proposed", input: input) == CommandResult { stdout }
+  })
+}
+
+// Nobody passes the three junctions, whose signs all lead to F.
+const foot_plan = """
+  area hall people=10
+  junction lobby
+  junction landing
+  junction foot
+  exit street
+  stairs H hall street length=9 width=2
+  stairs F foot street length=9 width=2
+  corridor link hall lobby length=5 width=2
+  corridor upper lobby landing length=5 width=2
+  corridor lower landing foot length=5 width=2
+  sign lobby upper
+  sign landing lower
+
+  """
+
+// The rows of the report's signs that ask for a change.
+fn changes(options: Str, input: Str) -> List<Text> {
+  rows = rows_under(run_command("- {options}", input: input).stdout, "PROPOSED SIGN AT")
+  expect not rows.is_empty()
+  rows.filter(row => row[4] != "same").map(row => "{row[0]} {row[1]}")
+}
+
+test "a blocked sign is changed though nobody passes, and so are those that would make a circle"
+    with scenarios {
+  with_tool(() => {
+    expect changes("", foot_plan).is_empty()
+    expect changes("--close F", foot_plan) == ["lobby link", "landing upper", "foot lower"]
+    expect changes("--close F --close lower", foot_plan) == ["lobby link", "landing upper"]
+
+    // The foot is then open to walk into, but has no way out.
+    trap = foot_plan.replace("landing foot length=5", "landing foot one-way length=5")
+    expect changes("--close F", trap) == ["lobby link", "landing upper"]
+  })
+}
+
+test "a blocked sign is turned along a longer walk if that saves changing others" with scenarios {
+  long_ways = """
+    corridor longest foot hall length=300 width=2
+    corridor longer foot hall length=200 width=2
+    """
+  with_tool(() => {
+    expect changes("--close F", foot_plan + long_ways) == ["foot longer"]
+    expect changes("--close F", foot_plan + long_ways.replace("foot", "landing"))
+      == ["landing longer", "foot lower"]
   })
 }
