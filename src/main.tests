@@ -644,7 +644,8 @@ fn printed_signs(district: District, report: Str) -> Map<Size, Passage> {
       walk.push(next)
     }
 
-    expect row[2..] == [district.places[walk[1]].name, district.places[walk[walk.size - 1]].name]
+    expect row.size == if district.has_sign_lines() { 5 } else { 4 }
+    expect row[2..4] == [district.places[walk[1]].name, district.places[walk[walk.size - 1]].name]
   }
 
   signs
@@ -1377,5 +1378,59 @@ test "a blocked sign is turned along a longer walk if that saves changing others
     expect changes("--close F", foot_plan + long_ways) == ["foot longer"]
     expect changes("--close F", foot_plan + long_ways.replace("foot", "landing"))
       == ["landing longer", "foot lower"]
+
+    // It makes no difference how many shorter walks there are.
+    var with_side_ways = foot_plan + long_ways
+    for at in 1..=5 {
+      with_side_ways.add("\ncorridor side-{at} foot landing length=9 width=2")
+    }
+
+    expect changes("--close F", with_side_ways) == ["foot longer"]
+  })
+}
+
+// In a small district, the same plan without its sign lines shows what the search finds.
+test "leaving signs changes no time, count or passed sign, and no other signs need fewer changes" (
+  seed: u64,
+  is_grid: Bool,
+  to_close: u8,
+) with scenarios {
+  set_time_limit(120s)
+  bare =
+    samples.nearly_empty(if is_grid { samples.grid(seed, 2, 4) } else { samples.tangle(seed, 9) })
+  planned = samples.with_sign_lines(bare, seed)
+
+  // A grid loses a flight of stairs, which come last, so that many signs lead to a blocked one.
+  closed = bare.passages[
+    if is_grid { bare.passages.size - 1 } else { Int(to_close) % bare.passages.size }
+  ].name
+  district = planned.with_closed([closed])
+  with_tool(() => {
+    command = "- --close {closed}"
+    before = run_command(command, input: model.plan_text(bare)).stdout
+    run = run_command(command, input: model.plan_text(planned))
+    expect run.exit_code == 0
+    after = run.stdout
+    if not before.contains("MINUTES") or not planned.has_sign_lines() {
+      expect after == before
+      return
+    }
+
+    expect rows_under(after, "MINUTES")[..3] == rows_under(before, "MINUTES")[..3]
+    expect rows_under(after, "PEOPLE AT").map(row => copy row[..4])
+      == rows_under(before, "PEOPLE AT")
+    expect run_command("{command} --show signed", input: model.plan_text(planned))
+      == run_command("{command} --show signed", input: model.plan_text(bare))
+
+    rows = rows_under(after, "PROPOSED SIGN AT")
+    expect rows.map(row => copy row[0])
+      == rows_under(before, "PROPOSED SIGN AT").map(row => copy row[0])
+
+    var fixed = printed_signs(bare.with_closed([closed]), before)
+    passed = model.passed_places(district, fixed)
+    fixed.retain((place, _) => passed.has(place))
+    proposed = printed_signs(district, after)
+    expect fixed.all((place, passage) => proposed[place] == passage)
+    expect rows.count(row => row[4] != "same") == model.fewest_changes(planned, district, fixed)
   })
 }

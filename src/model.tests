@@ -293,3 +293,43 @@ fn coming_to(district: District, signs: [Sign?], place: Size, edit walked: Int) 
 
   coming
 }
+
+// The places where anyone starts, or comes to under these signs.
+pub fn passed_places(district: District, signs: Map<Size, Passage>) -> Set<Size> {
+  var passed = Set<Size>()
+  for start, _ in signs {
+    if district.places[start].people == 0 { continue }
+    var place = start
+    while signs.get(place) is some(passage) {
+      passed.add(place)
+      place = far_end(passage, place) else panic("the way is barred")
+    }
+  }
+
+  passed
+}
+
+// The fewest of today's signs that have to change if the `fixed` ones are hung, and the signs are
+// to lead to the street from wherever there's a way out. It tries every passage from every other
+// place.
+pub fn fewest_changes(planned: District, district: District, fixed: Map<Size, Passage>) -> Int {
+  today = todays_passages(planned)
+  way_out = places_with_a_way_out(district)
+  var tried: List<List<Sign?>> = [List.filled(district.places.size, none)]
+  for place in way_out {
+    if district.places[place].is_exit { continue }
+    for so_far in replace(edit tried, []) {
+      for at, passage in district.passages {
+        if fixed.get(place) is some(hung) and hung != passage { continue }
+        to = far_end(passage, place) else continue
+        if not way_out.has(to) or end_of_signs(so_far, to) == place { continue }
+        var more = copy so_far
+        more[place] = Sign { passage: at, to }
+        tried.push(more)
+      }
+    }
+  }
+
+  counts = tried.map(signs => way_out.count(place => signs[place]?.passage != today[place]))
+  counts.min() else panic("some signs lead out")
+}

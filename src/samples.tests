@@ -86,3 +86,10 @@ pub fn with_sign_lines(take district: District, seed: u64) -> District {
 
   district
 }
+
+// Only the first area that has people keeps them, so that nobody passes most places.
+pub fn nearly_empty(take district: District) -> District {
+  first = district.places.find_where(place => place.people > 0) else return district
+  for at in first + 1..district.places.size { district.places[at].people = 0 }
+  district
+}

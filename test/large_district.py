@@ -125,3 +125,20 @@ assert int(worst["cut_off"]) == shut_in
 assert int(worst["turned_back"]) == sum(int(row.split()[1].replace(",", "")) for row in turned_rows)
 assert int(worst["quickest_seconds"]) == reported_seconds("Quickest possible")
 assert int(worst["today_seconds"]) == reported_seconds("Today's signs") == replay(today_moves)
+
+# With people in only a few shops, no sign that nobody passes is changed, but for the one that points
+# up a lost flight. The flow is the one that the search finds with no sign lines.
+hung = [line for line in lines if line.startswith("sign ")]
+bare = [line if re.match(r"area j\d+-7-shop0 ", line) else re.sub(r"people=\d+", "people=0", line)
+        for line in lines if not line.startswith("sign ")]
+for options in ((), ("--close", worst["stairs"])):
+    lines = bare
+    searched = run(*options, "--show", "signed")
+    lines = bare + hung
+    assert run(*options, "--show", "signed") == searched
+
+    passed = {move["from"] for move in csv.DictReader(io.StringIO(searched))}
+    rows = [row.split() for row in run(*options).split("PROPOSED SIGN AT")[1].splitlines()[1:]]
+    assert len(rows) == ROWS * COLUMNS and all(row[3] in exits for row in rows)
+    changed = {at: today for at, _, _, _, today in rows if at not in passed and today != "same"}
+    assert list(changed.values()) == list(options[1:]), changed
