@@ -18,7 +18,7 @@ import ./signed_flow { is_quickest_under, keeps_to }
 import ./signs { Signs }
 import ./today { Circle, TodaysSigns }
 import ./turning_back
-import ./unpassed
+import ./unpassed { move_people_alike }
 import ./walkable { can_be_walked, stays_out_of }
 import ./widening
 
@@ -55,6 +55,13 @@ spec fn is_what_signs_give(signs: Signs, district: District, evacuation: Evacuat
 
 // Here and below, `today` is none for a plan with no sign line.
 fn propose(district: District, today: TodaysSigns?, max_steps: Int) -> Signs {
+  // Leaving a sign as it is never changes a time or a count, and needs a sign line.
+  claim if succeeds {
+    any sign_search.improve(_, _, _, _) returned found {
+      move_people_alike(district, found, result) and (today is not none or result == found)
+    }
+  }
+
   rival = if today is some(signs) { signs.as_proposal(district) } else { none }
   found = sign_search.improve(district, nearest_exit_signs(district), max_steps, rival)
   if today is some(signs) { unpassed.keep_todays_signs(district, found, signs) } else { found }
@@ -62,6 +69,7 @@ fn propose(district: District, today: TodaysSigns?, max_steps: Int) -> Signs {
 
 fn full_report(district: District, today: TodaysSigns?, options: Options) -> Text {
   claim before report.head_count(_, counted) { is_real(district, counted) }
+  claim before report.times(timed, _) { timed == district }
   claim before report.times(_, rows) {
     (every row in rows { is_real(district, row.evacuation) }) and any row in rows {
       row.title == "Quickest possible" and is_quickest(district, row.evacuation)
@@ -194,6 +202,9 @@ fn answer(plan_bytes: [u8], options: Options) -> Text {
 
   // `--close` never changes today's signs.
   claim before TodaysSigns.of(planned) { plan.parse(_) returned planned }
+
+  // Today's signs have a part in the proposal just when the plan has a sign line.
+  claim before propose(district, today, _) { (today is not none) == district.has_sign_lines() }
 
   // The search never returns slower signs than it starts from, so it has to start from these.
   claim before sign_search.improve(district, start, _, _) { are_nearest(start, district) }

@@ -1,14 +1,20 @@
 // Leaves today's signs alone at the places that nobody passes, since every change costs money.
 import ./cheapest_signs { Offer }
 import ./district { District }
+import ./evacuation { Move }
 import ./network { Network }
+import ./signed_flow { keeps_to }
 import ./signs { Sign, Signs }
 import ./today { TodaysSigns }
+import ./walkable { can_be_walked, change, present }
 
 // The signs that the search `found`, with today's in their place where nobody passes. One of
 // today's can't stay if it's blocked, and those that lead to it may then make a circle, so this
 // changes as few as it takes for all the signs to lead to the street.
 pub fn keep_todays_signs(district: District, found: Signs, today: TodaysSigns) -> Signs {
+  claim result.suit(district) and result.cover(district)
+  claim move_people_alike(district, found, result)
+
   is_passed = passed_places(district, found)
   network = Network.of(district)
   var offers = List<Offer>()
@@ -26,14 +32,94 @@ pub fn keep_todays_signs(district: District, found: Signs, today: TodaysSigns) -
     if is_passed[place] { at[place] = sign }
   }
 
-  Signs.of(district, at) else panic("the signs that were left as they are failed their check")
+  signs =
+    Signs.of(district, at) else panic("the signs that were left as they are failed their check")
+  prove every moves: [Move] {
+    if is_possible(district, moves) { keeps_to(found, moves) == keeps_to(signs, moves) }
+  } by {
+    if keeps_to(found, moves) { nobody_strays(district, found, is_passed, moves) }
+    if keeps_to(signs, moves) { nobody_strays(district, signs, is_passed, moves) }
+  }
+
+  signs
+}
+
+// Just the same schedules keep to both sets of signs, so no time or count can differ between them.
+pub spec fn move_people_alike(district: District, one: Signs, other: Signs) -> Bool {
+  every moves: [Move] {
+    if is_possible(district, moves) { keeps_to(one, moves) == keeps_to(other, moves) }
+  }
+}
+
+// A move of nobody could be made anywhere, so those are left out.
+spec fn is_possible(district: District, moves: [Move]) -> Bool {
+  can_be_walked(district, moves) and every move in moves { move.people > 0 }
+}
+
+// Every place with people is marked, and so is every place that a marked one's sign points to.
+spec fn includes_every_passed(district: District, signs: Signs, is_marked: [Bool]) -> Bool {
+  is_marked.size == district.places.size
+    and signs.at.size == district.places.size
+    and every at, place in district.places {
+      (if place.people > 0 { is_marked[at] })
+        and (if is_marked[at] and signs.at[at] is some(sign) { is_marked[sign.to] })
+    }
+}
+
+proof fn nobody_strays(district: District, signs: Signs, is_marked: [Bool], moves: [Move]) {
+  require includes_every_passed(district, signs, is_marked)
+  require is_possible(district, moves), keeps_to(signs, moves)
+  claim every move in moves { is_marked[move.from] }
+
+  prove every move in moves { is_marked[move.from] } by {
+    nobody_strays_before(district, signs, is_marked, moves, move.step + 1)
+  }
+}
+
+proof fn nobody_strays_before(
+  district: District,
+  signs: Signs,
+  is_marked: [Bool],
+  moves: [Move],
+  steps: Int,
+) {
+  require includes_every_passed(district, signs, is_marked)
+  require is_possible(district, moves), keeps_to(signs, moves)
+  claim every move in moves {
+    if move.step < steps { is_marked[move.from] }
+  }
+
+  if steps > 0 {
+    nobody_strays_before(district, signs, is_marked, moves, steps - 1)
+    prove every move in moves {
+      if move.step < steps { is_marked[move.from] }
+    } by {
+      if not is_marked[move.from] {
+        prove every other in moves { change(district, other, move.from, steps) <= 0 }
+        prove present(district, moves, move.from, steps) < 0
+      }
+    }
+  }
 }
 
 // Says for each place whether anyone starts there, or comes to it by following the signs.
 fn passed_places(district: District, signs: Signs) -> List<Bool> {
-  var is_passed = district.places.map(place => place.people > 0)
-  for place in signs.farthest_first() {
-    if is_passed[place] and signs.at[place] is some(sign) { is_passed[sign.to] = true }
+  require signs.at.size == district.places.size
+  claim includes_every_passed(district, signs, result)
+
+  var is_passed = List.filled(district.places.size, false)
+  for start, place in district.places {
+    if place.people == 0 { continue }
+    var here = start
+    is_passed[here] = true
+    while signs.at[here] is some(sign) {
+      invariant is_passed[here] and every at, marked in is_passed {
+        if marked and at != here and signs.at[at] is some(next) { is_passed[next.to] }
+      }
+
+      here = sign.to
+      is_passed[here] = true
+    }
   }
 
   is_passed
