@@ -6,7 +6,7 @@ import ./network { Network }
 import ./signed_flow { keeps_to }
 import ./signs { Sign, Signs }
 import ./today { TodaysSigns }
-import ./walkable { can_be_walked, change, present }
+import ./walkable { can_be_walked, present }
 
 // The signs that the search `found`, with today's in their place where nobody passes. One of
 // today's can't stay if it's blocked, and those that lead to it may then make a circle, so this
@@ -66,6 +66,7 @@ spec fn includes_every_passed(district: District, signs: Signs, is_marked: [Bool
     }
 }
 
+// Whoever keeps to the signs only ever sets out from a marked place.
 proof fn nobody_strays(district: District, signs: Signs, is_marked: [Bool], moves: [Move]) {
   require includes_every_passed(district, signs, is_marked)
   require is_possible(district, moves), keeps_to(signs, moves)
@@ -94,10 +95,8 @@ proof fn nobody_strays_before(
     prove every move in moves {
       if move.step < steps { is_marked[move.from] }
     } by {
-      if not is_marked[move.from] {
-        prove every other in moves { change(district, other, move.from, steps) <= 0 }
-        prove present(district, moves, move.from, steps) < 0
-      }
+      // Nobody starts in an unmarked place, and no earlier move has brought anyone there.
+      if not is_marked[move.from] { prove present(district, moves, move.from, steps) < 0 }
     }
   }
 }
