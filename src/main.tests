@@ -1434,3 +1434,58 @@ test "leaving signs changes no time, count or passed sign, and no other signs ne
     expect rows.count(row => row[4] != "same") == model.fewest_changes(planned, district, fixed)
   })
 }
+
+// Corridors between two exits change nobody's route, but this many more make a district large.
+fn street_lines(count: Int, ends: Str) -> Text {
+  List.filled_by(count, at => "corridor street-{at} {ends} length=5 width=1\n").join("")
+}
+
+// The two crowds in a large district, under their best signs, and one person in a kiosk.
+fn kiosk_plan(doors: Str) -> Text {
+  signs = two_crowds_signs.cut_text("sign porch").0
+  "{two_crowds_plan}\n{signs}{street_lines(10, "X1 X2")}area kiosk people=1\n{doors}\n"
+}
+
+const signs_with_kiosk_turned = """
+  sign a1 X2
+  sign a2 a1-a2
+  sign a3 a2-a3
+  sign a4 a3-a4
+  sign b1 b1-b2
+  sign b2 b2-b3
+  sign b3 X1
+  sign b4 a4-b4
+  sign c1 b1-c1
+  sign c2 c2-c3
+  sign c3 c3-c4
+  sign c4 b4-c4
+  sign kiosk k2
+
+  """
+
+test "one person who turns back doesn't cost the crowds their good signs" with scenarios {
+  input = kiosk_plan("""
+    corridor k1 kiosk a1 length=3 width=1
+    corridor k2 kiosk a1 length=4 width=1
+    """)
+  with_tool(() => {
+    expect run_command("- --close k1 --show proposed", input: input)
+      == CommandResult { stdout: signs_with_kiosk_turned }
+    expect rows_under(run_command("- --close k1", input: input).stdout, "MINUTES")[1][4] == "15:20"
+  })
+}
+
+test "the crowds keep their good signs if turning a blocked one makes a circle" with scenarios {
+  input = kiosk_plan("""
+    junction lobby
+    corridor k1 kiosk lobby length=3 width=1
+    corridor k2 kiosk a1 length=4 width=1
+    stairs lobby-stairs lobby X2 length=5 width=1
+    sign kiosk k1
+    sign lobby lobby-stairs
+    """)
+  with_tool(() => {
+    expect run_command("- --close lobby-stairs --show proposed", input: input)
+      == CommandResult { stdout: "{signs_with_kiosk_turned}sign lobby k1\n" }
+  })
+}
