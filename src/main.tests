@@ -1489,3 +1489,49 @@ test "the crowds keep their good signs if turning a blocked one makes a circle" 
       == CommandResult { stdout: "{signs_with_kiosk_turned}sign lobby k1\n" }
   })
 }
+
+// The clearing time and the total time of a listing of moves, in steps.
+fn times_of(district: District, listing: Str) -> (Int, Int) {
+  var total = 0
+  for line in listing.lines()[1..] {
+    [_, _, _, to, people, arrival] = line.split(',').list() else panic("a move has six cells")
+    if district.places.any(place => place.is_exit and place.name == to) {
+      total += number(people) * number(arrival)
+    }
+  }
+
+  (last_arrival(listing), total)
+}
+
+// What `--show signed` lists for the plan, and what it would list for the model's repaired signs.
+fn proposed_and_repaired_moves(input: Str, closed: Str) -> (Text, Text) {
+  planned = plan.parse(input)
+  var repaired = input.lines().filter(line => not line.starts_with("sign ")).join("\n")
+  for place, passage in model.repaired_passages(planned, planned.with_closed([closed])) {
+    repaired.add("\nsign {planned.places[place].name} {passage.name}")
+  }
+
+  runs = [("signed", input), ("today", repaired[..])].map(
+    ((show, text)) => run_command("- --close {closed} --show {show}", input: text)
+  )
+  expect runs.all(run => run.exit_code == 0)
+  (runs[0].stdout, runs[1].stdout)
+}
+
+// The search seldom misses a sample's best signs, so the two crowds stand beside it in one plan.
+test "whoever turns back, the proposed signs are never slower than the repaired ones" (
+  seed: u64,
+  is_grid: Bool,
+  to_close: u8,
+) with scenarios {
+  set_time_limit(120s)
+  bare = if is_grid { samples.grid(seed, 2, 3) } else { samples.tangle(seed, 9) }
+  sample = samples.with_sign_lines(District { ..bare, step: 5 }, seed)
+  input = kiosk_plan("corridor k1 kiosk a1 length=3 width=1") + model.plan_text(sample)
+  closed = sample.passages[Int(to_close) % sample.passages.size].name
+  with_tool(() => {
+    (proposed, repaired) = proposed_and_repaired_moves(input, closed)
+    district = plan.parse(input)
+    expect times_of(district, proposed) <= times_of(district, repaired)
+  })
+}

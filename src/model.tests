@@ -157,6 +157,37 @@ pub fn has_circle(planned: District) -> Bool {
   false
 }
 
+// The passage on the repaired sign at each place that has a way out. `district` is `planned` after
+// `--close`.
+pub fn repaired_passages(planned: District, district: District) -> Map<Size, Passage> {
+  today = todays_passages(planned)
+  way_out = places_with_a_way_out(district)
+  var signs = Map<Size, Passage>(), nearest = Map<Size, Passage>()
+  for place, first in nearest_passages(district) {
+    nearest[place] = district.passages[first else continue]
+    passage = district.passages[today[place] else panic("there's no sign")]
+    is_open = far_end(passage, place) is some(next) and way_out.has(next)
+    signs[place] = if is_open { passage } else { nearest[place] }
+  }
+
+  loop {
+    circling = signs.keys().filter(place => leads_back(signs, place))
+    if circling.is_empty() { return signs }
+    for place in circling { signs[place] = nearest[place] }
+  }
+}
+
+fn leads_back(signs: Map<Size, Passage>, start: Size) -> Bool {
+  var place = start
+  for _ in 0..signs.size {
+    passage = signs.get(place) else return false
+    place = far_end(passage, place) else panic("the way is barred")
+    if place == start { return true }
+  }
+
+  false
+}
+
 // `moves` has the lines of `--show today` in order, and `turned_back` a count for each place.
 pub data TodaysOutcome { arrivals: List<Arrival>, moves: List<Text>, turned_back: List<Int> }
 
