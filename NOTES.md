@@ -1,13 +1,13 @@
 # Notes
 
 ## Open questions
-- Is it right that a sign which nobody passes is still changed if today's can't be followed to the street? The ticket asks for today's sign at every such place, but rules 3 and 4 come first. So a blocked sign is changed, and so are as few others as it takes to avoid a circle. Fitters may therefore be sent to a place that nobody passes, most often after `--close`.
+None.
 
 ## Rules that must always hold
 1. Every person is counted exactly once, as reaching an exit or as cut off.
 2. Nobody is called cut off who has a way out.
 3. No passage carries more than its whole-number capacity in a step, both directions together, and closed ones carry nobody, whether the plan or `--close` closed them.
-4. Following the proposed signs never leads in a circle, and ends at an exit.
+4. Following the proposed signs never leads in a circle, and ends at an exit. So a blocked sign is changed even where nobody passes, with as few others as it takes.
 5. The quickest times, for half, 90% and all, can really be walked, and nothing is quicker.
 6. Rounding never makes a passage look wider or shorter than it is.
 7. The flow behind "Proposed signs" keeps to the printed signs, and takes no longer than they need.
@@ -20,6 +20,7 @@
 14. Unless someone turns back, the proposed signs are never slower than today's.
 15. Leaving a sign as it is never changes a time or a count, or a proposed sign that anyone passes.
 16. A plan with no sign line has no sign left as it is: its report and listings have the search's signs, even with `--close`.
+17. In a plan with a sign line, whoever turns back, the proposed signs never have a longer clearing time than the repaired signs, nor the same with a longer total time.
 
 ## Other rules
 - Measures run from 0.001 to 10,000 with at most three decimals, a step is 1 to 10,000 whole seconds, and an area holds at most a billion people. These ranges only keep the arithmetic exact.
@@ -35,9 +36,9 @@
 - In the quickest flow nobody meets anyone head on. Several flows may be equally quick, so its counts at each exit are one answer among them.
 - Among signs with the same clearing time, the search prefers the least total time, and then shorter walks. That last is a preference even in a small district, and counts walks in whole steps. In a plan with a sign line, today's sign comes before a shorter walk where nobody passes.
 - One set of signs is slower than another if its clearing time is longer. Its times for half and 90% may be either longer or shorter.
-- Sign lines change the proposed signs that people pass only in a large district where nobody turns back, and today's signs beat the search's on clearing time or, in a tie, on total time. The proposal is then today's signs, improved one turn at a time.
+- Sign lines change the proposed signs that people pass only in a large district where the repaired signs beat the search's on clearing time or, in a tie, on total time. The proposal is then the repaired signs, improved one turn at a time.
 - Where nobody passes, a sign that has to change gets the one that the search found, unless that would cost another change or make a circle. It then prefers a shorter walk. So a blocked sign may be turned along a longer walk, if that lets its neighbour's stay.
 - Each flight of stairs is widened alone. They're ranked by the clearing time saved in the quickest flow, then by its average time saved, and then by their order in the plan. Those that save nobody any time aren't listed.
-- `--max-steps` also applies to the nearest-exit signs, from which the search starts. Today's signs count against it only where their flow is timed or listed: in the report, `--show today` and `--show losses`. If one lost flight takes too long, `--show losses` prints no rows at all.
+- `--max-steps` also applies to the nearest-exit signs, from which the search starts. Today's signs count against it only where their flow is timed or listed: in the report, `--show today` and `--show losses`. The repaired signs never do. If one lost flight takes too long, `--show losses` prints no rows at all.
 - If nobody can get out, the report lists no signs, so `--show proposed` prints nothing. It prints names as the plan has them, since it isn't CSV.
 - In the CSV listings, steps count from 1. A name that a spreadsheet would run as a formula, such as `-1F`, gets a `'` before it. There's no byte-order mark, so Excel has to be told that they're UTF-8.

@@ -62,7 +62,7 @@ fn propose(district: District, today: TodaysSigns?, max_steps: Int) -> Signs {
     }
   }
 
-  rival = if today is some(signs) { signs.as_proposal(district) } else { none }
+  rival = today.map(signs => signs.repaired(district))
   found = sign_search.improve(district, nearest_exit_signs(district), max_steps, rival)
   if today is some(signs) { unpassed.keep_todays_signs(district, found, signs) } else { found }
 }

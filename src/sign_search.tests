@@ -118,7 +118,7 @@ test "a rival that takes more steps than are allowed is passed over" {
   nearest = nearest_exit_signs(district)
   var planned = copy district
   for at, passage in district.passages[1..32] { planned.places[passage.from].sign = at + 1 }
-  rival = TodaysSigns.of(planned).as_proposal(district) else panic("nobody turns back")
+  rival = TodaysSigns.of(planned).repaired(district)
   expect steps_with(district, rival) == 41
   expect improve(district, nearest, 11, rival) == improve(district, nearest, 11)
 }

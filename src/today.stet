@@ -139,17 +139,29 @@ pub fn TodaysSigns.turned_back(self, district: District) -> List<Int> {
   counts
 }
 
-// Signs that could be proposed, and that move everyone just as today's do. It's none if anyone
-// turns back. Otherwise nobody passes a sign that leads to a blocked one, so each of those can give
-// way to the nearest-exit sign.
-pub fn TodaysSigns.as_proposal(self, district: District) -> Signs? {
-  if @turned_back(district).any(people => people > 0) { return none }
-
+// Today's signs, with each blocked one turned to its nearest-exit sign, and likewise all those on
+// any circle that this makes. If nobody turns back, they move everyone just as today's do.
+pub fn TodaysSigns.repaired(self, district: District) -> Signs {
+  nearest = nearest_exit_signs(district)
   unblocked = @unblocked(district)
-  var at = copy nearest_exit_signs(district).at
-  for place, sign in unblocked.at {
-    if district.places[unblocked.destination(place)].is_exit { at[place] = sign }
+  var at = List.filled_by(nearest.at.size, place => unblocked.at[place] else nearest.at[place])
+
+  // A long corridor can make a new circle at every junction, so a walk goes on from where its
+  // circle began. No later turn changes the signs of a walk that has ended.
+  var is_settled = at.map(sign => sign is none)
+  for start in 0..at.size {
+    var walk: List<Size> = [start]
+    while at[walk[walk.size - 1]] is some(sign) and not is_settled[sign.to] {
+      if walk.find(sign.to) is some(first) {
+        for place in walk[first..] { at[place] = nearest.at[place] }
+        walk.truncate(first + 1)
+      } else {
+        walk.push(sign.to)
+      }
+    }
+
+    for place in walk { is_settled[place] = true }
   }
 
-  Signs.of(district, at) else panic("the signs that were made from today's failed their check")
+  Signs.of(district, at) else panic("the repaired signs failed their check")
 }

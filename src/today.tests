@@ -83,3 +83,15 @@ test "people turn back at a sign whose passage is closed, or leads where there's
     expect TodaysSigns.of(planned).turned_back(district) == [0, at_hall, 0, 0, 0]
   }
 }
+
+test "the repaired signs are the model's, whatever is closed" (seed: u64, is_grid: Bool) {
+  bare = if is_grid { samples.grid(seed, 2, 4) } else { samples.tangle(seed, 9) }
+  planned = samples.with_sign_lines(bare, seed)
+  for closed in planned.passages {
+    district = planned.with_closed([closed.name])
+    expected = model.repaired_passages(planned, district)
+    for place, sign in TodaysSigns.of(planned).repaired(district).at {
+      expect sign.map(next => district.passages[next.passage]) == expected.get(place)
+    }
+  }
+}

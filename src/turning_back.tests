@@ -29,14 +29,15 @@ test "it gives up just when the flow takes more steps than it's allowed" (seed: 
   }
 }
 
-test "unless someone turns back, today's signs make a proposal with just the same flow" (
+test "unless someone turns back, the repaired signs give just the same flow as today's" (
   seed: u64,
 ) {
   planned = samples.with_sign_lines(each(samples.tangle(seed, 9), samples.grid(seed, 2, 3)), seed)
   today = TodaysSigns.of(planned)
   for passage in planned.passages {
     district = planned.with_closed([passage.name])
-    if today.as_proposal(district) is some(signs) {
+    if today.turned_back(district).sum() == 0 {
+      signs = today.repaired(district)
       expect crowd.follow(district, signs, 1000).moves == follow(district, today, 1000).moves
     } else {
       expect model.walk_out_today(planned, district).turned_back.sum() > 0
