@@ -1535,3 +1535,78 @@ test "whoever turns back, the proposed signs are never slower than the repaired 
     expect times_of(district, proposed) <= times_of(district, repaired)
   })
 }
+
+test "a sign isn't turned from one flight to its twin" with scenarios {
+  input = """
+    exit X
+    area hall people=100
+    stairs left hall X length=10 width=2
+    stairs right hall X length=10 width=2
+    sign hall right
+    """
+  stdout = """
+    People underground  100
+    Reach the street    100
+    Cut off               0
+
+    MINUTES TO THE STREET  Half   90%   All
+    Quickest possible      0:40  0:50  0:55
+    Proposed signs         0:55  1:15  1:25
+    Nearest-exit signs     0:55  1:15  1:25
+    Today's signs          0:55  1:15  1:25
+
+    The proposed signs give away 0:30, or 54.5% of the quickest time.
+
+    STAIRS TO WIDEN BY 1 m  Width now  Quickest time  Saves  Per person
+    left                          2 m           0:50   0:05       2.5 s
+    right                         2 m           0:50   0:05       2.5 s
+
+    PEOPLE AT EACH EXIT  Quickest possible  Proposed signs  Nearest-exit signs  Today's signs
+    X                                  100             100                 100            100
+
+    PROPOSED SIGN AT  Take   To  For exit  Today
+    hall              right  X   X         same
+
+    """
+  with_tool(() => {
+    expect run_command("-", input: input) == CommandResult { stdout }
+  })
+}
+
+const hall_and_cafe_plan = """
+  exit X
+  exit Y
+  area hall people=100
+  area cafe people=30
+  stairs left hall X length=10 width=2
+  stairs right hall X length=10 width=2
+  stairs cafe-front cafe Y length=9 width=2
+  stairs cafe-back cafe Y length=12 width=1.5
+  sign hall right
+  sign cafe cafe-front
+
+  """
+
+test "a sign isn't turned to its twin when a blocked one has to be turned" with scenarios {
+  input = hall_and_cafe_plan + street_lines(each(0, 24), "X Y")
+  with_tool(() => {
+    expect run_command("- --close cafe-front --show proposed", input: input)
+      == CommandResult { stdout: "sign hall right\nsign cafe cafe-back\n" }
+  })
+}
+
+test "a sign is turned for a saving in total time alone" with scenarios {
+  input = """
+    exit X
+    area hall people=100
+    area cafe people=30
+    stairs up hall X length=10 width=2
+    stairs cafe-front cafe X length=9 width=2
+    stairs cafe-back cafe X length=12 width=1.5
+    sign cafe cafe-back
+    """
+  with_tool(() => {
+    expect run_command("- --show proposed", input: input)
+      == CommandResult { stdout: "sign cafe cafe-front\n" }
+  })
+}
