@@ -1610,3 +1610,26 @@ test "a sign is turned for a saving in total time alone" with scenarios {
       == CommandResult { stdout: "sign cafe cafe-front\n" }
   })
 }
+
+// Every passage has a twin, so many signs tie. Those that are hung are the best there are.
+test "where anyone passes, the proposal differs from the repaired signs only if it saves time" (
+  seed: u64,
+  is_large: Bool,
+  to_close: u8,
+) with scenarios {
+  set_time_limit(120s)
+  bare = samples.tangle(seed, 6)
+  twins = bare.passages.map(passage => Passage { ..passage, name: "twin-{passage.name}" })
+  doubled = District { ..bare, passages: bare.passages + twins }
+  streets = "exit X\nexit Y\n{street_lines(if is_large { 25 } else { 0 }, "X Y")}"
+  closed = doubled.passages[Int(to_close) % doubled.passages.size].name
+  with_tool(() => {
+    best = run_command("- --show proposed", input: model.plan_text(bare)).stdout
+    if best.is_empty() { return }
+
+    input = model.plan_text(doubled) + streets + best.replace(" w", " twin-w")
+    (proposed, repaired) = proposed_and_repaired_moves(input, closed)
+    district = plan.parse(input)
+    expect proposed == repaired or times_of(district, proposed) < times_of(district, repaired)
+  })
+}
