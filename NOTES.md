@@ -18,9 +18,10 @@ None.
 12. Under today's signs, whatever is closed, everyone who has a way out reaches the street, and nobody turns back twice.
 13. Each row of `--show losses` agrees with a run that closes that flight by `--close`.
 14. Unless someone turns back, the proposed signs are never slower than today's.
-15. Leaving a sign as it is never changes a time or a count, or a proposed sign that anyone passes.
+15. Leaving a sign as it is where nobody passes never changes a time or a count, or a proposed sign that anyone passes.
 16. A plan with no sign line has no sign left as it is: its report and listings have the search's signs, even with `--close`.
 17. In a plan with a sign line, whoever turns back, the proposed signs never have a longer clearing time than the repaired signs, nor the same with a longer total time.
+18. Where anyone passes, the proposed signs differ from the repaired signs only if the proposal saves time.
 
 ## Other rules
 - Measures run from 0.001 to 10,000 with at most three decimals, a step is 1 to 10,000 whole seconds, and an area holds at most a billion people. These ranges only keep the arithmetic exact.
@@ -34,9 +35,10 @@ None.
 - People who are cut off don't change the exit code. If nobody can get out, the report has only the head count.
 - Stairs have one speed, up or down. Give a flight that's walked downward its own `speed=`.
 - In the quickest flow nobody meets anyone head on. Several flows may be equally quick, so its counts at each exit are one answer among them.
-- Among signs with the same clearing time, the search prefers the least total time, and then shorter walks. That last is a preference even in a small district, and counts walks in whole steps. In a plan with a sign line, today's sign comes before a shorter walk where nobody passes.
+- Among signs with the same clearing time, the search prefers the least total time, and then shorter walks. That last is a preference even in a small district, and counts walks in whole steps. In a plan with a sign line, the repaired signs come before shorter walks if they tie on both times, and today's sign does where nobody passes.
 - One set of signs is slower than another if its clearing time is longer. Its times for half and 90% may be either longer or shorter.
-- Sign lines change the proposed signs that people pass only in a large district where the repaired signs beat the search's on clearing time or, in a tie, on total time. The proposal is then the repaired signs, improved one turn at a time.
+- If a large district's repaired signs beat the search's on clearing time or, in a tie, on total time, the proposal is the repaired signs, improved one turn at a time.
+- A tie with the repaired signs is judged for the whole proposal. One that saves any time may also turn a sign that adds nothing to the saving. In a tie, the times for half and 90% are the repaired signs', and may be longer than the search's.
 - Where nobody passes, a sign that has to change gets the one that the search found, unless that would cost another change or make a circle. It then prefers a shorter walk. So a blocked sign may be turned along a longer walk, if that lets its neighbour's stay.
 - Each flight of stairs is widened alone. They're ranked by the clearing time saved in the quickest flow, then by its average time saved, and then by their order in the plan. Those that save nobody any time aren't listed.
 - `--max-steps` also applies to the nearest-exit signs, from which the search starts. Today's signs count against it only where their flow is timed or listed: in the report, `--show today` and `--show losses`. The repaired signs never do. If one lost flight takes too long, `--show losses` prints no rows at all.

@@ -55,16 +55,40 @@ spec fn is_what_signs_give(signs: Signs, district: District, evacuation: Evacuat
 
 // Here and below, `today` is none for a plan with no sign line.
 fn propose(district: District, today: TodaysSigns?, max_steps: Int) -> Signs {
-  // Leaving a sign as it is never changes a time or a count, and needs a sign line.
-  claim if succeeds {
-    any sign_search.improve(_, _, _, _) returned found {
-      move_people_alike(district, found, result) and (today is not none or result == found)
+  // With no sign line, the proposal is what the search finds.
+  claim if succeeds and today is none { sign_search.improve(district, _, _, _) returned result }
+
+  // Otherwise people move as under the search's signs if those save time, and else as under the
+  // repaired signs. So leaving a sign where nobody passes never changes a time or a count.
+  claim if succeeds and today is some(hung) {
+    any saves_time(compared_in, found, repaired, _) returned is_saving {
+      compared_in == district
+        and sign_search.improve(district, _, _, _) returned found
+        and TodaysSigns.repaired(hung, district) returned repaired
+        and move_people_alike(district, if is_saving { found } else { repaired }, result)
     }
   }
 
-  rival = today.map(signs => signs.repaired(district))
-  found = sign_search.improve(district, nearest_exit_signs(district), max_steps, rival)
-  if today is some(signs) { unpassed.keep_todays_signs(district, found, signs) } else { found }
+  nearest = nearest_exit_signs(district)
+  hung = today else return sign_search.improve(district, nearest, max_steps)
+  repaired = hung.repaired(district)
+  found = sign_search.improve(district, nearest, max_steps, repaired)
+  chosen = if saves_time(district, found, repaired, max_steps) {
+    found
+  } else {
+    unpassed.where_passed(district, repaired, elsewhere: found.at)
+  }
+
+  unpassed.keep_todays_signs(district, chosen, hung)
+}
+
+// Whether the signs clear the district sooner than the others do, or as soon with less time in all.
+fn saves_time(district: District, signs: Signs, others: Signs, max_steps: Int) -> Bool {
+  flow = crowd.follow(district, signs, max_steps)
+
+  // The others are only followed for as long as they could still tie, so they cause no refusal.
+  other_flow = crowd.follow(district, others, flow.steps()) catch _ { return true }
+  (flow.steps(), flow.person_steps()) < (other_flow.steps(), other_flow.person_steps())
 }
 
 fn full_report(district: District, today: TodaysSigns?, options: Options) -> Text {

@@ -1389,7 +1389,8 @@ test "a blocked sign is turned along a longer walk if that saves changing others
   })
 }
 
-// In a small district, the same plan without its sign lines shows what the search finds.
+// In a small district, the same plan without its sign lines shows what the search finds. If that
+// saves no time, the repaired signs take its place.
 test "leaving signs changes no time, count or passed sign, and no other signs need fewer changes" (
   seed: u64,
   is_grid: Bool,
@@ -1416,17 +1417,26 @@ test "leaving signs changes no time, count or passed sign, and no other signs ne
       return
     }
 
-    expect rows_under(after, "MINUTES")[..3] == rows_under(before, "MINUTES")[..3]
-    expect rows_under(after, "PEOPLE AT").map(row => copy row[..4])
-      == rows_under(before, "PEOPLE AT")
-    expect run_command("{command} --show signed", input: model.plan_text(planned))
-      == run_command("{command} --show signed", input: model.plan_text(bare))
+    searched = run_command("{command} --show signed", input: model.plan_text(bare)).stdout
+    (signed, repaired) = proposed_and_repaired_moves(model.plan_text(planned), closed)
+    is_tie = times_of(district, searched) == times_of(district, repaired)
+    expect signed == if is_tie { repaired } else { searched }
+    if signed == searched {
+      expect rows_under(after, "MINUTES")[..3] == rows_under(before, "MINUTES")[..3]
+      expect rows_under(after, "PEOPLE AT").map(row => copy row[..4])
+        == rows_under(before, "PEOPLE AT")
+    }
 
     rows = rows_under(after, "PROPOSED SIGN AT")
     expect rows.map(row => copy row[0])
       == rows_under(before, "PROPOSED SIGN AT").map(row => copy row[0])
 
-    var fixed = printed_signs(bare.with_closed([closed]), before)
+    var fixed = if is_tie {
+      model.repaired_passages(planned, district)
+    } else {
+      printed_signs(bare.with_closed([closed]), before)
+    }
+
     passed = model.passed_places(district, fixed)
     fixed.retain((place, _) => passed.has(place))
     proposed = printed_signs(district, after)
@@ -1593,6 +1603,23 @@ test "a sign isn't turned to its twin when a blocked one has to be turned" with 
     expect run_command("- --close cafe-front --show proposed", input: input)
       == CommandResult { stdout: "sign hall right\nsign cafe cafe-back\n" }
   })
+}
+
+// The corner's nearest exit is through the hall, whose sign leads a long way round.
+test "in a tie, a blocked sign that nobody passes still gets the search's sign" with scenarios {
+  input = """
+    area hall people=300
+    junction corner
+    exit X
+    stairs narrow hall X length=5 width=0.5
+    stairs left hall X length=40 width=6
+    stairs right hall X length=40 width=6
+    corridor link corner hall length=5 width=3
+    stairs lost corner X length=5 width=1
+    stairs spare corner X length=20 width=1
+    sign hall right
+    """
+  with_tool(() => { expect changes("--close lost", input) == ["corner spare"] })
 }
 
 test "a sign is turned for a saving in total time alone" with scenarios {

@@ -27,17 +27,28 @@ pub fn keep_todays_signs(district: District, found: Signs, today: TodaysSigns) -
     }
   }
 
-  var at = cheapest_signs.choose(found.at.size, offers)
-  for place, sign in found.at {
-    if is_passed[place] { at[place] = sign }
-  }
+  where_passed(district, found, elsewhere: cheapest_signs.choose(found.at.size, offers))
+}
+
+// The `followed` signs wherever anyone passes. Those that hang `elsewhere` have to lead to one of
+// those places, or to the street.
+pub fn where_passed(district: District, followed: Signs, elsewhere: [Sign?]) -> Signs {
+  claim result.suit(district) and result.cover(district)
+  claim move_people_alike(district, followed, result)
+
+  is_passed = passed_places(district, followed)
+  at = List.filled_by(is_passed.size, place => if is_passed[place] {
+    followed.at[place]
+  } else {
+    elsewhere[place]
+  })
 
   signs =
     Signs.of(district, at) else panic("the signs that were left as they are failed their check")
   prove every moves: [Move] {
-    if is_possible(district, moves) { keeps_to(found, moves) == keeps_to(signs, moves) }
+    if is_possible(district, moves) { keeps_to(followed, moves) == keeps_to(signs, moves) }
   } by {
-    if keeps_to(found, moves) { nobody_strays(district, found, is_passed, moves) }
+    if keeps_to(followed, moves) { nobody_strays(district, followed, is_passed, moves) }
     if keeps_to(signs, moves) { nobody_strays(district, signs, is_passed, moves) }
   }
 
