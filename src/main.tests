@@ -1660,3 +1660,107 @@ test "where anyone passes, the proposal differs from the repaired signs only if 
     expect proposed == repaired or times_of(district, proposed) < times_of(district, repaired)
   })
 }
+
+test "widening that's rounded away isn't called useless" with scenarios {
+  input = "step 1\nexit X\narea hall people=600\nstairs up hall X length=10 width=1.2\n"
+  stdout = """
+    People underground  600
+    Reach the street    600
+    Cut off               0
+
+    MINUTES TO THE STREET  Half   90%    All
+    Quickest possible      5:23  9:23  10:23
+    Proposed signs         5:23  9:23  10:23
+    Nearest-exit signs     5:23  9:23  10:23
+
+    The proposed signs give away nothing: they match the quickest time.
+
+    Can't judge up: in steps of 1 s, rounding hides 1 m more. Use a longer step.
+
+    PEOPLE AT EACH EXIT  Quickest possible  Proposed signs  Nearest-exit signs
+    X                                  600             600                 600
+
+    """
+  with_tool(() => {
+    expect run_command("-", input: input) == CommandResult { stdout }
+    longer = run_command("-", input: input.replace("step 1", "step 5")).stdout
+    expect rows_under(longer, "STAIRS TO WIDEN")[0][..5] == ["up", "1.2", "m", "6:00", "4:25"]
+  })
+}
+
+test "the open flights that can't be judged are named under the table, used or not" with scenarios {
+  input = """
+    exit street
+    area hall people=300
+    area cafe people=120
+    area bar people=40
+    stairs west hall street length=9 width=2
+    stairs main hall street length=9 width=3
+    stairs cafe-up cafe street length=9 width=1.5
+    stairs bar-up bar street length=9 width=1.4
+    stairs old bar street length=9 width=2 closed
+    stairs spare cafe street length=9 width=2
+    """
+  stdout = """
+    People underground  460
+    Reach the street    460
+    Cut off               0
+
+    MINUTES TO THE STREET  Half   90%   All
+    Quickest possible      0:55  1:30  2:00
+    Proposed signs         1:10  2:00  2:20
+    Nearest-exit signs     1:25  2:45  3:10
+
+    The proposed signs give away 0:20, or 16.7% of the quickest time.
+
+    STAIRS TO WIDEN BY 0.1 m  Width now  Quickest time  Saves  Per person
+    cafe-up                       1.5 m           1:50   0:10       1.9 s
+    Can't judge west, main, bar-up: in steps of 5 s, rounding hides 0.1 m more. Use a longer step.
+
+    PEOPLE AT EACH EXIT  Quickest possible  Proposed signs  Nearest-exit signs
+    street                             460             460                 460
+
+    PROPOSED SIGN AT  Take     To      For exit
+    hall              main     street  street
+    cafe              cafe-up  street  street
+    bar               bar-up   street  street
+
+    """
+  with_tool(() => {
+    expect run_command("- --close spare --widen 0.1", input: input) == CommandResult { stdout }
+  })
+}
+
+test "a closed flight doesn't stop the report from saying that widening is useless" with scenarios {
+  input = """
+    step 1
+    exit X
+    area kiosk people=1
+    stairs up kiosk X length=9 width=2
+    stairs back kiosk X length=18 width=1.2
+    """
+  stdout = """
+    People underground  1
+    Reach the street    1
+    Cut off             0
+
+    MINUTES TO THE STREET  Half   90%   All
+    Quickest possible      0:21  0:21  0:21
+    Proposed signs         0:21  0:21  0:21
+    Nearest-exit signs     0:21  0:21  0:21
+
+    The proposed signs give away nothing: they match the quickest time.
+
+    No one flight of stairs would save anyone time by being 1 m wider.
+
+    PEOPLE AT EACH EXIT  Quickest possible  Proposed signs  Nearest-exit signs
+    X                                    1               1                   1
+
+    PROPOSED SIGN AT  Take  To  For exit
+    kiosk             up    X   X
+
+    """
+  with_tool(() => {
+    expect run_command("- --close back", input: input) == CommandResult { stdout }
+  })
+}
