@@ -1,6 +1,7 @@
 // These tests run the real main on a simulated machine.
+import random
 import server/scenarios { CommandResult, run_command, start_command, write_file }
-import ./district { Passage }
+import ./district { Passage, Thousandths }
 import ./model
 import ./samples
 
@@ -1762,5 +1763,43 @@ test "a closed flight doesn't stop the report from saying that widening is usele
     """
   with_tool(() => {
     expect run_command("- --close back", input: input) == CommandResult { stdout }
+  })
+}
+
+type Tenths = Int where 1 <= it <= 12
+
+// The samples' unit pace makes a capacity the width times the step, rounded down.
+test "just the open flights whose widening is rounded away are named, and none is called useless" (
+  seed: u64,
+  step: SampleStep,
+  extra: Tenths,
+  to_close: u8,
+) with scenarios {
+  var rng = random.new(seed), district = District { ..samples.tangle(seed, 7), step }
+  tenths = district.passages.map(_ => rng.between(10, 40))
+  for at, width in tenths { district.passages[at].width = Thousandths.units(100 * width) }
+  closed = district.passages[Int(to_close) % district.passages.size].name
+
+  var names = List<Text>()
+  for at, passage in district.passages {
+    is_open_flight = passage.kind == :stairs and not passage.is_closed and passage.name != closed
+    if is_open_flight and (tenths[at] + extra) * step / 10 == tenths[at] * step / 10 {
+      names.push(passage.name)
+    }
+  }
+
+  metres = if extra == 10 { "1" } else { "{extra / 10}.{extra % 10}" }
+  with_tool(() => {
+    run = run_command("- --close {closed} --widen {metres}", input: model.plan_text(district))
+    expect run.exit_code == 0
+    report = run.stdout
+    if not report.contains("MINUTES") { return }
+
+    expect report.contains("No one flight")
+      == (names.is_empty() and not report.contains("STAIRS TO WIDEN"))
+    expect report.count("Can't judge") == min(names.size, 1)
+    reason = "in steps of {step} s, rounding hides {metres} m more. Use a longer step."
+    expect names.is_empty()
+      or report.contains("\nCan't judge {names.join(", ")}: {reason}\n\nPEOPLE AT EACH EXIT")
   })
 }
