@@ -22,6 +22,7 @@ None.
 16. A plan with no sign line has no sign left as it is: its report and listings have the search's signs, even with `--close`.
 17. In a plan with a sign line, whoever turns back, the proposed signs never have a longer clearing time than the repaired signs, nor the same with a longer total time.
 18. Where anyone passes, the proposed signs differ from the repaired signs only if the proposal saves time.
+19. The report never calls widening useless for a flight whose widening was rounded away.
 
 ## Other rules
 - Measures run from 0.001 to 10,000 with at most three decimals, a step is 1 to 10,000 whole seconds, and an area holds at most a billion people. These ranges only keep the arithmetic exact.
@@ -41,6 +42,7 @@ None.
 - A tie with the repaired signs is judged for the whole proposal. One that saves any time may also turn a sign that adds nothing to the saving. In a tie, the times for half and 90% are the repaired signs', and may be longer than the search's.
 - Where nobody passes, a sign that has to change gets the one that the search found, unless that would cost another change or make a circle. It then prefers a shorter walk. So a blocked sign may be turned along a longer walk, if that lets its neighbour's stay.
 - Each flight of stairs is widened alone. They're ranked by the clearing time saved in the quickest flow, then by its average time saved, and then by their order in the plan. Those that save nobody any time aren't listed.
+- The line "Can't judge" names open flights even where they're cut off or join two exits. A flight that `--close` names isn't open.
 - `--max-steps` also applies to the nearest-exit signs, from which the search starts. Today's signs count against it only where their flow is timed or listed: in the report, `--show today` and `--show losses`. The repaired signs never do. If one lost flight takes too long, `--show losses` prints no rows at all.
 - If nobody can get out, the report lists no signs, so `--show proposed` prints nothing. It prints names as the plan has them, since it isn't CSV.
 - In the CSV listings, steps count from 1. A name that a spreadsheet would run as a formula, such as `-1F`, gets a `'` before it. There's no byte-order mark, so Excel has to be told that they're UTF-8.

@@ -43,7 +43,20 @@ pub fn Passage.capacity(self, step: Seconds) -> Int {
   spec billionths = @width.units * @pace.speed.units * @pace.density.units * step
   claim result * 1_000_000_000 <= billionths < (result + 1) * 1_000_000_000
 
-  Int(i128(@width.units) * @pace.speed.units * @pace.density.units * step / 1_000_000_000)
+  @pace.people_per_step(@width, step)
+}
+
+// The capacity with this much more width, even if no plan could have a passage that wide.
+pub fn Passage.capacity_if_wider(self, extra_width: Measure, step: Seconds) -> Int {
+  spec billionths =
+    (@width.units + extra_width.units) * @pace.speed.units * @pace.density.units * step
+  claim result * 1_000_000_000 <= billionths < (result + 1) * 1_000_000_000
+
+  @pace.people_per_step(@width + extra_width, step)
+}
+
+fn Pace.people_per_step(self, width: Thousandths, step: Seconds) -> Int {
+  Int(i128(width.units) * @speed.units * @density.units * step / 1_000_000_000)
 }
 
 // How many steps it takes to walk from one end to the other.

@@ -448,7 +448,11 @@ test "of two equally short walks, the nearest-exit sign takes the plan's first p
 test "says so when widening doesn't help" with scenarios {
   with_tool(() => {
     expect run_command("small --widen 0.01").stdout
-      .contains("\nNo one flight of stairs would save anyone time by being 0.01 m wider.\n")
+      .contains("\n\nCan't judge N1, S1: in steps of 5 s, rounding hides 0.01 m more. Use a")
+    expect run_command(
+      "- --widen 0.25",
+      input: small_plan.replace("=180", "=0").replace("=6", "=1"),
+    ).stdout.contains("\nNo one flight of stairs would save anyone time by being 0.25 m wider.\n")
     write_file(
       "twins",
       """
@@ -1763,6 +1767,23 @@ test "a closed flight doesn't stop the report from saying that widening is usele
     """
   with_tool(() => {
     expect run_command("- --close back", input: input) == CommandResult { stdout }
+  })
+}
+
+test "the line on rounding follows the table's note, and may name a flight of the greatest width"
+    with scenarios {
+  input = """
+    area a people=90
+    area b people=90
+    exit street
+    exit roof
+    stairs A a street length=9 width=2
+    stairs B b street length=9 width=2
+    stairs vast street roof length=9 width=10000 speed=0.01 density=0.1
+    """
+  with_tool(() => {
+    expect run_command("-", input: input).stdout
+      .contains("out sooner.\nCan't judge vast: in steps of 5 s, rounding hides 1 m more.")
   })
 }
 

@@ -96,11 +96,32 @@ pub fn stairs_to_widen(
   extra_width: Measure,
   gains: [Gain],
 ) -> Text {
-  extra = extra_width.text().without_trailing_zeros()
-  if gains.is_empty() {
-    return "No one flight of stairs would save anyone time by being {extra} m wider.\n"
+  // Widening is only called useless if it would let more people into every open flight.
+  claim before no_flight_helps(_) {
+    every passage in district.passages {
+      if passage.kind == :stairs and not passage.is_closed {
+        passage.capacity_if_wider(extra_width, district.step) > passage.capacity(district.step)
+      }
+    }
   }
 
+  extra = extra_width.text().without_trailing_zeros()
+  savings = if gains.is_empty() { "" } else { savings_table(district, quickest, extra, gains) }
+  unjudged = widening.rounded_away(district, extra_width)
+  if unjudged.is_empty() {
+    return if gains.is_empty() { no_flight_helps(extra) } else { savings }
+  }
+
+  names = unjudged.map(stairs => district.passages[stairs].name).join(", ")
+  reason = "in steps of {district.step} s, rounding hides {extra} m more"
+  "{savings}Can't judge {names}: {reason}. Use a longer step.\n"
+}
+
+fn no_flight_helps(extra: Str) -> Text {
+  "No one flight of stairs would save anyone time by being {extra} m wider.\n"
+}
+
+fn savings_table(district: District, quickest: Evacuation, extra: Str, gains: [Gain]) -> Text {
   var rows: List<List<Text>> = [
     ["STAIRS TO WIDEN BY {extra} m", "Width now", "Quickest time", "Saves", "Per person"],
   ]

@@ -1,6 +1,6 @@
 // Which stairs would help most if they were wider, found by solving the district again for each.
 import parallel
-import ./district { District, Measure, Passage, Thousandths }
+import ./district { District, Measure, Passage, Seconds, Thousandths }
 import ./evacuation { Evacuation }
 import ./quickest
 
@@ -29,6 +29,24 @@ pub fn rank(district: District, now: Evacuation, extra_width: Measure) -> List<G
   })
 
   gains.filter(gain => gain.person_steps > 0).sorted_by(gain => (-gain.steps, -gain.person_steps))
+}
+
+// The open flights of stairs that would take in no more people in a step if they were wider, in the
+// plan's order. Solving the district again says nothing about these.
+pub fn rounded_away(district: District, extra_width: Measure) -> List<Size> {
+  claim every at, passage in district.passages {
+    result.has(at) == is_rounded_away(passage, extra_width, district.step)
+  }
+
+  List
+    .filled_by(district.passages.size, at => Size(at))
+    .filter(at => is_rounded_away(district.passages[at], extra_width, district.step))
+}
+
+fn is_rounded_away(passage: Passage, extra_width: Measure, step: Seconds) -> Bool {
+  passage.kind == :stairs
+    and not passage.is_closed
+    and passage.capacity_if_wider(extra_width, step) == passage.capacity(step)
 }
 
 // Stairs that have room to spare in every step hold nobody up, so they needn't be tried.
