@@ -70,13 +70,14 @@ pub fn Crowd.turn_sign(edit self, id: Size) -> Undo? {
   place = @network.ways[id].from
   var undo = Undo { place, way: @signed_ways[place] }
   old_next = @next_place(place) else panic("a place with a way out has a sign")
+  new_next = @network.ways[id].to
+  meeting = @meeting_place(old_next, new_next)
+  @signed_ways[place] = id
   {
-    // Taking the people off their old route first means that they're never on both.
-    @signed_ways[place] = none
-    @update_from(old_next, edit undo)
-    @signed_ways[place] = id
+    // Where the two routes have met, a queue often hides the turn from the rest of the way.
     undo.flows.push((place, replace(edit @flows[place], @flow_at(place))))
-    @update_from(@network.ways[id].to, edit undo)
+    @update_from(old_next, meeting, edit undo)
+    @update_from(new_next, none, edit undo)
   } catch _ {
     @turn_back(undo)
     return none
@@ -90,10 +91,27 @@ pub fn Crowd.turn_back(edit self, take undo: Undo) {
   while undo.flows.pop() is some((place, flow)) { @flows[place] = flow }
 }
 
-// Works out the flows again from this place toward its exit, until one is unchanged.
-fn Crowd.update_from(edit self, start: Size, edit undo: Undo) {
+// The first place that the signs lead to from both of these. It's none if they lead to two exits.
+fn Crowd.meeting_place(self, one: Size, other: Size) -> Size? {
+  var a = one, b = other
+  lead = @signs_left(one) - @signs_left(other)
+  for _ in 0..lead { a = try @next_place(a) }
+  for _ in lead..0 { b = try @next_place(b) }
+  while a != b { (a, b) = (try @next_place(a), try @next_place(b)) }
+  a
+}
+
+fn Crowd.signs_left(self, start: Size) -> Int {
+  var place = start, count = 0
+  while @next_place(place) is some(next) { (place, count) = (next, count + 1) }
+  count
+}
+
+// Works out the flows again from this place toward its exit, until one is unchanged or is at
+// `stop`.
+fn Crowd.update_from(edit self, start: Size, stop: Size?, edit undo: Undo) {
   var place = start
-  loop {
+  while place != stop {
     flow = @flow_at(place)
     if flow == @flows[place] { return }
     undo.flows.push((place, replace(edit @flows[place], flow)))
