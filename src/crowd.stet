@@ -5,6 +5,7 @@ import ./evacuation { Evacuation, Move, audit }
 import ./network { Network, TooManySteps }
 import ./signed_flow { is_kept_to, is_quickest_under, is_shown_quickest, keeps_to }
 import ./signs { Sign, Signs }
+import ./stream { Stream }
 import ./walkable { can_be_walked, out_within }
 
 pub type Crowd {
@@ -13,9 +14,9 @@ pub type Crowd {
   people: List<Int>,
   max_steps: Int,
 
-  // For each place and step, how many leave along its signed way. At a place with no sign, such as
-  // an exit, it's how many arrive. No list ends in 0.
-  pub readonly flows: List<List<Int>>,
+  // For each place, who comes out at the far end of its signed way. At a place with no sign, such
+  // as an exit, it's who arrives.
+  pub readonly flows: List<Stream>,
 }
 
 pub fn Crowd.new(district: District, signs: Signs, max_steps: Int) -> Crowd {
@@ -26,7 +27,7 @@ pub fn Crowd.new(district: District, signs: Signs, max_steps: Int) -> Crowd {
     signed_ways,
     people: district.places.map(place => Int(place.people)),
     max_steps,
-    flows: List.filled(district.places.size, List<Int>()),
+    flows: List.filled(district.places.size, Stream.of(0)),
   }
 
   for place in signs.farthest_first() { crowd.flows[place] = crowd.flow_at(place) }
@@ -34,35 +35,20 @@ pub fn Crowd.new(district: District, signs: Signs, max_steps: Int) -> Crowd {
 }
 
 // Works out a place's flow from those of the places whose signs point to it.
-fn Crowd.flow_at(self, place: Size) -> List<Int> {
-  var flow = List<Int>()
-  if @people[place] > 0 { flow.push(@people[place]) }
+fn Crowd.flow_at(self, place: Size) -> Stream {
+  var coming = Stream.of(@people[place])
   for id in @network.entering[place] {
-    way = @network.ways[id]
-    incoming = @flows[way.from]
-    if @signed_ways[way.from] != id or incoming.is_empty() { continue }
-    if incoming.size + way.travel_steps > @max_steps { fail TooManySteps.for_these_signs }
-    flow.grow_to(incoming.size + way.travel_steps, 0)
-    edit arriving = flow[way.travel_steps..way.travel_steps + incoming.size]
-    for step, people in incoming { arriving[step] += people }
+    from = @network.ways[id].from
+    if @signed_ways[from] == id { coming = coming.plus(@flows[from]) }
   }
 
-  capacity = @network.ways[@signed_ways[place] else return flow].capacity
-  var queue = 0
-  for edit people in flow {
-    queue += people
-    people = min(queue, capacity)
-    queue -= people
-  }
-
-  if flow.size + queue.ceil_div(capacity) > @max_steps { fail TooManySteps.for_these_signs }
-  flow.grow_by(queue / capacity, capacity)
-  if queue % capacity > 0 { flow.push(queue % capacity) }
+  flow = coming.along(@network.ways[@signed_ways[place] else return coming])
+  if flow.steps() > @max_steps { fail TooManySteps.for_these_signs }
   flow
 }
 
 // What it takes to turn a sign back: its old way, and each flow that was replaced since, in order.
-pub type Undo { place: Size, way: Size?, flows: List<(Size, List<Int>)> = [] }
+pub type Undo { place: Size, way: Size?, flows: List<(Size, Stream)> = [] }
 
 // Points a place's sign along this way, which mustn't lead back to it. If emptying the district
 // would then take too many steps, it returns none and leaves things as they were.
@@ -125,8 +111,8 @@ fn Crowd.moves(self) -> List<Move> {
   var moves = List<Move>()
   for place, signed_way in @signed_ways {
     way = @network.ways[signed_way else continue]
-    for step, people in @flows[place] {
-      if people > 0 { moves.push(way.move(step, people)) }
+    for step, people in @flows[place].by_step() {
+      if people > 0 { moves.push(way.move(step - way.travel_steps, people)) }
     }
   }
 

@@ -7,10 +7,7 @@ import ./best_signs
 import ./crowd { Crowd, Undo }
 import ./district { District }
 import ./signs { Signs }
-
-// The clearing time alone gives a search nothing to follow, as most turns leave it unchanged. So a
-// run lowers its lateness: the sum of everyone's time to this power, in which the last count most.
-const lateness_power = 6
+import ./stream { Stream }
 
 // A run often accepts a turn that raises the lateness by its temperature, as a fraction. There's
 // one run from each of these, since cool ones suit large districts and hot ones small districts.
@@ -26,16 +23,12 @@ type Score = (Int, i128)
 // The crowd, and what its arrivals at each exit add up to.
 type Search { crowd: Crowd, exits: Map<Size, Arrivals> }
 
+// The clearing time alone gives a search nothing to follow, as most turns leave it unchanged. So a
+// run lowers the lateness, in which the last people count most.
 type Arrivals { steps: Int, person_steps: i128, lateness: F64 }
 
-fn Arrivals.of(flow: [Int]) -> Arrivals {
-  var arrivals = Arrivals { steps: flow.size, person_steps: 0, lateness: 0.0 }
-  for step, people in flow {
-    arrivals.person_steps += i128(step + 1) * people
-    arrivals.lateness += F64(step + 1).powi(lateness_power) * F64(people)
-  }
-
-  arrivals
+fn Arrivals.of(flow: Stream) -> Arrivals {
+  Arrivals { steps: flow.steps(), person_steps: flow.person_steps(), lateness: flow.sixth_powers() }
 }
 
 fn Search.new(take start: Crowd) -> Search {

@@ -39,6 +39,27 @@ pub fn Stream.person_steps(self) -> i128 {
   twice / 2
 }
 
+// The same with each person's steps raised to the sixth power, so that the last count most.
+pub fn Stream.sixth_powers(self) -> F64 {
+  var total = 0.0, earlier = 0.0
+  for run in @runs {
+    // This is 1⁶ + 2⁶ + … + n⁶, by Faulhaber's formula.
+    n = F64(run.until)
+    so_far = (6.0 * n.powi(7) + 21.0 * n.powi(6) + 21.0 * n.powi(5) - 7.0 * n.powi(3) + n) / 42.0
+    total += F64(run.people) * (so_far - earlier)
+    earlier = so_far
+  }
+
+  total
+}
+
+// How many pass in each step, up to the last person's.
+pub fn Stream.by_step(self) -> List<Int> {
+  var counts = List<Int>()
+  for run in @runs { counts.grow_to(run.until, run.people) }
+  counts
+}
+
 fn Stream.add(edit self, people: Int, steps: Int) {
   if steps == 0 { return }
   until = @steps() + steps

@@ -29,6 +29,9 @@ test "streams are joined, parted and added up as their people are" (a: List<Few>
   expect both.minus(stream_of(b)) == stream_of(a)
   expect both.people() == a.sum() + b.sum()
   expect both.steps() == (times.last() else 0) and both.person_steps() == times.sum()
+  powers = times.sum(step => F64(step).powi(6))
+  expect (both.sixth_powers() - powers).abs() <= powers * 1e-12
+  expect both.by_step() == List.filled_by(both.steps(), at => times.count(step => step == at + 1))
 }
 
 test "each person enters a way in the first step that has room" (
