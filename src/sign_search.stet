@@ -75,13 +75,14 @@ fn Search.leads_to(self, id: Size, place: Size) -> Bool {
 
 // The ways to point signs along, so that one can point along `first` without making a circle. If
 // the signs beyond it lead back, the detour takes the shortest walk out until it meets some that
-// don't. It's none if every walk out leads back.
-fn Search.detour(self, first: Size) -> List<Size>? {
+// don't. It's none if every walk out leads back. `ways_out` is empty until a detour from the same
+// place needs those walks, and then keeps them for the next.
+fn Search.detour(self, first: Size, edit ways_out: List<Size?>) -> List<Size>? {
   start = @crowd.network.ways[first].from
   var detour: List<Size> = [first], id = first
   if not @leads_to(id, start) { return detour }
 
-  ways_out = @crowd.network.shortest_ways_out(avoiding: start)
+  if ways_out.is_empty() { ways_out = @crowd.network.shortest_ways_out(avoiding: start) }
   while @leads_to(id, start) {
     id = try ways_out[@crowd.network.ways[id].to]
     detour.push(id)
@@ -139,9 +140,11 @@ fn Search.polish(edit self, choices: [Size]) {
   var has_improved = true
   while has_improved {
     has_improved = false
+    var place = Size(0), ways_out = List<Size?>()
     for id in choices {
+      if @crowd.network.ways[id].from != place { ways_out.clear() }
       place = @crowd.network.ways[id].from
-      detour = @detour(id) else continue
+      detour = @detour(id, edit ways_out) else continue
       before = (@score(), @walk_from(place).steps)
       if @try_turns(detour, turned => (turned.score(), turned.walk_from(place).steps) < before) {
         has_improved = true
