@@ -7,15 +7,12 @@ import ./cut { Ceilings, Cut, is_quickest, nobody_else_gets_out }
 import ./district { District }
 import ./evacuation { Evacuation, Move, audit }
 import ./network { Network, TooManySteps }
+import ./timeline { Timeline }
 import ./walkable { can_be_walked, out_within }
 
 // How strongly a search heads for the people who have no route yet. Any value gives the same times.
 // This one is 5 to 40 times as fast as 0, which is breadth-first, on large grids of corridors.
 const steering = 4
-
-// How many steps a search looks back from a visit before the others get their turn. Without a
-// limit, each search would read through the whole past of a passage that has always been full.
-const steps_per_turn = 64
 
 // A change to the schedule that carries people from one place and step to another.
 type Change =
@@ -31,8 +28,8 @@ type Change =
 // steps, and a search that's led astray doesn't wade through them one by one.
 type Visit { place: Size, step: Size, until: Size, change: Change, next: Size, depth: Size }
 
-// The visit at this position still has to be followed up, for the steps before `until`.
-type Lead { priority: Int, at: Size, until: Size }
+// The visit at this position still has to be followed up.
+type Lead { priority: Int, at: Size }
 
 Lead is Ordered
 
@@ -42,8 +39,8 @@ type Schedule {
   network: Network,
   place_count: Size,
   steps: Size = 0,
-  staying: List<Int> = [],  // for each step and place, how many stay on into the next step
-  walking: List<Int> = [],  // for each step and way, how many set out along it
+  staying: List<Timeline>,  // for each place, how many stay on into the next step
+  walking: List<Timeline>,  // for each way, how many set out along it
 
   // Nobody without a route can be brought to a place before this step. Adding routes and steps
   // never changes that, so later searches needn't look there again.
@@ -59,48 +56,47 @@ type Schedule {
   visits_since_measuring: Int = 0,
 }
 
-fn Schedule.at_place(self, place: Int, step: Int) -> Int { step * @place_count + place }
-fn Schedule.at_way(self, way: Int, step: Int) -> Int { step * @network.ways.size + way }
-fn Schedule.without_route(self, place: Int) -> Int { @staying[@at_place(place, @steps - 1)] }
-
-fn Schedule.add_step(edit self, district: District) {
-  for at, place in district.places {
-    @staying.push(if @steps == 0 { place.people } else { @without_route(at) })
+fn Schedule.new(district: District) -> Schedule {
+  network = Network.of(district)
+  walking = List.filled(network.ways.size, Timeline.of(0))
+  Schedule {
+    network,
+    place_count: district.places.size,
+    staying: district.places.map(place => Timeline.of(place.people)),
+    walking,
+    spent_until: List.filled(district.places.size, 0),
+    found_until: List.filled(district.places.size, 0),
   }
+}
 
-  @walking.grow_by(@network.ways.size, 0)
-  @steps += 1
+fn Schedule.without_route(self, place: Int) -> Int { @staying[place].in_the_end() }
+
+// Has this many more set out along a way in this step.
+fn Schedule.add_walkers(edit self, id: Size, step: Int, people: Int) {
+  @walking[id].add(people, step, step + 1)
 }
 
 fn Schedule.visit(edit self, place: Size, step: Size, change: Change, next: Size) {
-  var until = step + 1
-  while until < @steps and @staying[@at_place(place, until - 1)] > 0 { until += 1 }
+  until = min((@staying[place].first_empty(step) else @steps) + 1, @steps)
   @found_until[place] = until
   depth = if @visits.is_empty() { 0 } else { @visits[next].depth + 1 }
   priority = depth + steering * @distances[place]
-  @frontier.push(Lead { priority, at: @visits.size, until }, (a, b) => a < b)
+  @frontier.push(Lead { priority, at: @visits.size }, (a, b) => a < b)
   @visits.push(Visit { place, step, until, change, next, depth })
 }
 
-// Visits each neighbor from which the lead's place can be reached in time, at the latest step that
-// will do, unless that's been found already.
-fn Schedule.follow_up(edit self, lead: Lead) {
-  Lead { priority, at, until } = lead
-  place = @visits[at].place
-  since = max(until - steps_per_turn, @spent_until[place])
-  if since > @spent_until[place] {
-    @frontier.push(Lead { priority: priority + 1, at, until: since }, (a, b) => a < b)
-  }
-
+// Visits each neighbor from which this visit's place can be reached in time, at the latest step
+// that will do, unless that's been found already.
+fn Schedule.follow_up(edit self, at: Size) {
+  Visit { place, until, .. } = @visits[at]
+  since = @spent_until[place]
   for index in 0..@network.entering[place].size {
     id = @network.entering[place][index]
     way = @network.ways[id]
     earliest = max(@found_until[way.from], since - way.travel_steps)
-    for start in reverse earliest..until - way.travel_steps {
-      if @walking[@at_way(id, start)] < way.capacity {
-        @visit(way.from, start, :walk(id), at)
-        break
-      }
+    if @walking[id].last_other_than(way.capacity, earliest, until - way.travel_steps)
+        is some(start) {
+      @visit(way.from, start, :walk(id), at)
     }
   }
 
@@ -108,11 +104,8 @@ fn Schedule.follow_up(edit self, lead: Lead) {
     id = @network.leaving[place][index]
     way = @network.ways[id]
     earliest = max(@found_until[way.to] - way.travel_steps, since)
-    for start in reverse earliest..until {
-      if @walking[@at_way(id, start)] > 0 {
-        @visit(way.to, start + way.travel_steps, :cancel_walk(id), at)
-        break
-      }
+    if @walking[id].last_other_than(0, earliest, until) is some(start) {
+      @visit(way.to, start + way.travel_steps, :cancel_walk(id), at)
     }
   }
 }
@@ -155,17 +148,16 @@ fn Schedule.search(edit self, exit: Size) -> Size? {
     if @without_route(place) > 0 { return lead.at }
 
     // Otherwise a newer visit to the place covers this one's steps too.
-    if until == @found_until[place] { @follow_up(lead) }
+    if until == @found_until[place] { @follow_up(lead.at) }
   }
 
   for visit in @visits { @spent_until[visit.place] = @found_until[visit.place] }
   none
 }
 
-// The path from this visit to the exit, as each visit and the step in which the path gets to it. It
-// takes up people who would have stayed to the end, and so begins after the newest step.
+// The path from this visit to the exit, as each visit and the step in which the path gets to it.
 fn Schedule.path_from(self, first: Size) -> List<(Visit, Size)> {
-  var path = List<(Visit, Size)>(), visit = @visits[first], arrival = @steps
+  var visit = @visits[first], arrival = visit.step, path = List<(Visit, Size)>()
   loop {
     path.push((visit, arrival))
     arrival = match visit.change {
@@ -179,25 +171,28 @@ fn Schedule.path_from(self, first: Size) -> List<(Visit, Size)> {
 }
 
 // Sends as many as fit along the path from this visit to the exit, and returns how many that is.
+// They're people who would have stayed at the visit's place for ever.
 fn Schedule.augment(edit self, first: Size) -> Int {
+  start = @visits[first]
   path = @path_from(first)
-  var people = @without_route(@visits[first].place)
+  var people = @staying[start.place].least(start.step, none)
   for (Visit { place, step, change, .. }, arrival) in path {
-    for skipped in step..arrival { people = min(people, @staying[@at_place(place, skipped)]) }
+    if step < arrival { people = min(people, @staying[place].least(step, arrival)) }
     people = match change {
       :come_up => people
-      :walk(id) => min(people, @network.ways[id].capacity - @walking[@at_way(id, step)])
-      :cancel_walk(id) => min(people, @walking[@at_way(id, step - @network.ways[id].travel_steps)])
+      :walk(id) => min(people, @network.ways[id].capacity - @walking[id].at(step))
+      :cancel_walk(id) => min(people, @walking[id].at(step - @network.ways[id].travel_steps))
     }
   }
 
+  @staying[start.place].add(-people, start.step, none)
   for (Visit { place, step, change, .. }, arrival) in path {
-    for skipped in step..arrival { @staying[@at_place(place, skipped)] -= people }
-    for waited in arrival..step { @staying[@at_place(place, waited)] += people }
+    if step < arrival { @staying[place].add(-people, step, arrival) }
+    if arrival < step { @staying[place].add(people, arrival, step) }
     match change {
       :come_up => {}
-      :walk(id) => @walking[@at_way(id, step)] += people
-      :cancel_walk(id) => @walking[@at_way(id, step - @network.ways[id].travel_steps)] -= people
+      :walk(id) => @add_walkers(id, step, people)
+      :cancel_walk(id) => @add_walkers(id, step - @network.ways[id].travel_steps, -people)
     }
   }
 
@@ -213,11 +208,12 @@ fn Schedule.cancel_meetings(edit self) {
     if @network.ways[forth].passage != @network.ways[back].passage { continue }
     travel_steps = @network.ways[forth].travel_steps
     for step in 0..@steps {
-      for other in max(step - travel_steps, 0)..min(step + travel_steps + 1, @steps) {
-        if @walking[@at_way(forth, step)] == 0 { break }
-        meeting = min(@walking[@at_way(forth, step)], @walking[@at_way(back, other)])
-        @walking[@at_way(forth, step)] -= meeting
-        @walking[@at_way(back, other)] -= meeting
+      (from, until) = (max(step - travel_steps, 0), step + travel_steps + 1)
+      while @walking[forth].at(step) > 0
+          and @walking[back].last_other_than(0, from, until) is some(other) {
+        meeting = min(@walking[forth].at(step), @walking[back].at(other))
+        @add_walkers(forth, step, -meeting)
+        @add_walkers(back, other, -meeting)
       }
     }
   }
@@ -227,7 +223,7 @@ fn Schedule.moves(self) -> List<Move> {
   var moves = List<Move>()
   for step in 0..@steps {
     for id, way in @network.ways {
-      people = @walking[@at_way(id, step)]
+      people = @walking[id].at(step)
       if people > 0 { moves.push(way.move(step, people)) }
     }
   }
@@ -254,14 +250,7 @@ pub fn solve(district: District, max_steps: Int) -> Evacuation {
     }
   }
 
-  var schedule = Schedule {
-    network: Network.of(district),
-    place_count: district.places.size,
-    spent_until: List.filled(district.places.size, 0),
-    found_until: List.filled(district.places.size, 0),
-  }
-
-  var underground = 0
+  var schedule = Schedule.new(district), underground = 0
   for at, has_way_out in district.has_way_out() {
     if has_way_out { underground += district.places[at].people }
   }
@@ -271,7 +260,7 @@ pub fn solve(district: District, max_steps: Int) -> Evacuation {
   while underground > 0 {
     if schedule.steps >= max_steps { fail TooManySteps.for_any_flow }
     ceilings.add(Cut { deadline: schedule.steps, beyond_until: copy schedule.spent_until })
-    schedule.add_step(district)
+    schedule.steps += 1
     for at, place in district.places {
       if not place.is_exit { continue }
       while schedule.search(at) is some(found) { underground -= schedule.augment(found) }

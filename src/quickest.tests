@@ -44,7 +44,7 @@ test "at every step, as many are out as in the textbook model" (seed: u64) {
 }
 
 // `solve` panics unless its cuts show that the flow is the quickest.
-test "finds the quickest flow when walks and queues outlast a search's turn" (seed: u64) {
+test "finds the quickest flow when walks and queues are long" (seed: u64) {
   var district = samples.tangle(seed, 8)
   district.places = district.places.map(place => Place { ..place, people: place.people * 10 })
   district.passages =
