@@ -75,6 +75,16 @@ pub fn Network.shortest_ways_out(self, avoiding: Size) -> List<Size?> {
   List.filled_by(@leaving.size, place => paths.last_step(place).map(((_, edge)) => ids[edge]))
 }
 
+// For each place, the fewest steps that it takes to walk there from any of these, if anyone can.
+pub fn Network.steps_from(self, starts: [Int]) -> List<Int?> {
+  forward = graph.Network.from_edges(@leaving.size, @ways.map(way => (Int(way.from), Int(way.to))))
+    else panic("each way joins two places")
+
+  // allow(slow-guard): checking the starts costs less than the search does
+  paths = forward.shortest_paths(starts, @ways.map(way => u32(way.travel_steps)))
+  List.filled_by(@leaving.size, place => paths.cost(place))
+}
+
 // The ways that a place's sign could point along, or nothing if it has only one. A way into a dead
 // end, such as a shop with one door, doesn't count.
 pub fn Network.real_choices(self, place: Size) -> List<Size> {

@@ -10,10 +10,6 @@ import ./network { Network, TooManySteps }
 import ./timeline { Timeline }
 import ./walkable { can_be_walked, out_within }
 
-// How strongly a search heads for the people who have no route yet. Any value gives the same times.
-// This one is 5 to 40 times as fast as 0, which is breadth-first, on large grids of corridors.
-const steering = 4
-
 // A change to the schedule that carries people from one place and step to another.
 type Change =
   | come_up            // at the exit, where the path ends
@@ -33,6 +29,15 @@ type Lead { priority: Int, at: Size }
 
 Lead is Ordered
 
+// A search first follows up the visits that could get to someone without a route with the most
+// steps to spare, with a slight pull toward those people and toward short paths. Any order gives
+// the same times, but heading for the nearest people, whatever the step, takes several times as
+// long.
+fn priority(visit: Visit, distance: Int) -> Int {
+  spare_steps = visit.until - distance
+  -6 * spare_steps + 2 * distance + 3 * visit.depth
+}
+
 // Anyone who has no route yet stays where they began, so this is always a schedule that can be
 // walked.
 type Schedule {
@@ -50,10 +55,11 @@ type Schedule {
   frontier: Heap<Lead> = Heap(),
   found_until: List<Size>,  // each place's earlier steps are spent, or in a visit
 
-  // How many passages each place was from someone without a route, and how many visits ago that
+  // How many steps' walk each place was from someone without a route, and how many visits ago that
   // was. It only steers the search, so it's fine for it to be out of date.
-  distances: List<Size> = [],
+  distances: List<Int> = [],
   visits_since_measuring: Int = 0,
+  has_emptied_place: Bool = false,  // since then
 }
 
 fn Schedule.new(district: District) -> Schedule {
@@ -80,9 +86,10 @@ fn Schedule.visit(edit self, place: Size, step: Size, change: Change, next: Size
   until = min((@staying[place].first_empty(step) else @steps) + 1, @steps)
   @found_until[place] = until
   depth = if @visits.is_empty() { 0 } else { @visits[next].depth + 1 }
-  priority = depth + steering * @distances[place]
-  @frontier.push(Lead { priority, at: @visits.size }, (a, b) => a < b)
-  @visits.push(Visit { place, step, until, change, next, depth })
+  visit = Visit { place, step, until, change, next, depth }
+  lead = Lead { priority: priority(visit, @distances[place]), at: @visits.size }
+  @frontier.push(lead, (a, b) => a < b)
+  @visits.push(visit)
 }
 
 // Visits each neighbor from which this visit's place can be reached in time, at the latest step
@@ -111,24 +118,11 @@ fn Schedule.follow_up(edit self, at: Size) {
 }
 
 fn Schedule.measure_distances(edit self) {
-  @distances = List.filled(@place_count, @place_count)
-  var queue = Deque<Size>()
-  for place in 0..@place_count {
-    if @without_route(place) == 0 { continue }
-    @distances[place] = 0
-    queue.push_back(place)
-  }
-
-  while queue.pop_front() is some(place) {
-    for id in @network.leaving[place] {
-      to = @network.ways[id].to
-      if @distances[to] < @place_count { continue }
-      @distances[to] = @distances[place] + 1
-      queue.push_back(to)
-    }
-  }
-
-  @visits_since_measuring = 0
+  starts = List.filled_by(@place_count, place => place).filter(place => @without_route(place) > 0)
+  steps = @network.steps_from(starts)
+  beyond_reach = steps.filter_map(distance => distance).max() else 0
+  @distances = steps.map(distance => distance else beyond_reach)
+  (@visits_since_measuring, @has_emptied_place) = (0, false)
 }
 
 // Searches back from the exit in the newest step for a place where someone has no route yet, and
@@ -138,7 +132,8 @@ fn Schedule.search(edit self, exit: Size) -> Size? {
 
   for visit in @visits { @found_until[visit.place] = @spent_until[visit.place] }
   @visits_since_measuring += @visits.size
-  if @distances.is_empty() or @visits_since_measuring > @place_count { @measure_distances() }
+  is_due = @has_emptied_place and @visits_since_measuring > @place_count
+  if @distances.is_empty() or is_due { @measure_distances() }
   @visits.clear()
   @frontier.clear()
   @visit(exit, @steps - 1, :come_up, 0)
@@ -186,6 +181,7 @@ fn Schedule.augment(edit self, first: Size) -> Int {
   }
 
   @staying[start.place].add(-people, start.step, none)
+  if @without_route(start.place) == 0 { @has_emptied_place = true }
   for (Visit { place, step, change, .. }, arrival) in path {
     if step < arrival { @staying[place].add(-people, step, arrival) }
     if arrival < step { @staying[place].add(people, arrival, step) }
