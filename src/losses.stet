@@ -1,7 +1,7 @@
 // What it would cost to lose each flight of stairs, found by solving the district again for each.
 import parallel
 import ./district { District }
-import ./quickest
+import ./quickest { Solution }
 import ./today { TodaysSigns }
 import ./turning_back
 
@@ -22,21 +22,35 @@ pub fn rank(district: District, today: TodaysSigns, max_steps: Int) -> List<Loss
     if passage.kind == :stairs and not passage.is_closed { flights.push(at) }
   }
 
-  losses = parallel.map(flights, stairs => loss_of(district, today, stairs, max_steps))
+  // Most people can keep the routes that they have now, which pays if there are several flights.
+  // It's only a start, so taking too many steps is no reason to refuse.
+  now = if flights.size > 1 {
+    some(quickest.solve_like(district, max_steps, none)) catch _ { none }
+  } else {
+    none
+  }
+
+  losses = parallel.map(flights, stairs => loss_of(district, today, stairs, max_steps, now))
   losses.sorted_by(loss => (-loss.cut_off, -loss.today_steps))
 }
 
-fn loss_of(district: District, today: TodaysSigns, stairs: Size, max_steps: Int) -> Loss {
+fn loss_of(
+  district: District,
+  today: TodaysSigns,
+  stairs: Size,
+  max_steps: Int,
+  now: read Solution?,
+) -> Loss {
   // The numbers come from the same calls as they would with `--close` and this flight's name.
   claim if succeeds {
     result.stairs == stairs
       and any District.with_closed(base, names) returned closed {
         base == district
           and names == [district.passages[stairs].name]
-          and (any quickest.solve(solved, _) returned flow {
+          and (any quickest.solve_like(solved, _, _) returned solution {
             solved == closed
-              and result.cut_off == flow.cut_off
-              and result.quickest_steps == flow.steps()
+              and result.cut_off == solution.flow.cut_off
+              and result.quickest_steps == solution.flow.steps()
           })
           and (any turning_back.follow(walked, signs, _) returned flow {
             walked == closed and signs == today and result.today_steps == flow.steps()
@@ -49,7 +63,7 @@ fn loss_of(district: District, today: TodaysSigns, stairs: Size, max_steps: Int)
     panic("the name is that of a passage")
   }
 
-  fastest = quickest.solve(without, max_steps)
+  fastest = quickest.solve_like(without, max_steps, now).flow
   Loss {
     stairs,
     cut_off: fastest.cut_off,

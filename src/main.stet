@@ -134,7 +134,10 @@ fn full_report(district: District, today: TodaysSigns?, options: Options) -> Tex
   claim before report.exits(_, rows) { report.times(_, rows) returned _ }
 
   // The stairs are ranked, and their savings given, against the quickest flow.
-  claim before widening.rank(_, now, _) { is_real(district, now) and is_quickest(district, now) }
+  claim before widening.rank(_, now, _) {
+    is_real(district, now.flow) and is_quickest(district, now.flow)
+  }
+
   claim before report.stairs_to_widen(_, now, _, _) {
     is_real(district, now) and is_quickest(district, now)
   }
@@ -158,7 +161,8 @@ fn full_report(district: District, today: TodaysSigns?, options: Options) -> Tex
       }
   }
 
-  fastest = quickest.solve(district, options.max_steps)
+  solution = quickest.solve_like(district, options.max_steps, none)
+  fastest = solution.flow
   head_count = report.head_count(district, fastest)
   if fastest.reached == 0 { return head_count }
 
@@ -186,7 +190,7 @@ fn full_report(district: District, today: TodaysSigns?, options: Options) -> Tex
     approaches.push(Approach { title: "Today's signs", evacuation })
   }
 
-  gains = widening.rank(district, fastest, options.widen)
+  gains = widening.rank(district, solution, options.widen)
   var sections: List<Text> = [
     head_count,
     report.times(district, approaches),

@@ -3,11 +3,15 @@
 // Copies are added one at a time. After each, augmenting paths bring as many more people as they
 // can to the exits in that newest step. They never take back an earlier arrival, so the result has
 // the most people out that's possible at every step, and not only at the last.
+//
+// It can start from another district's flow. Whoever that brings to an exit counts as having no
+// route until their step comes, so a path can still take them up sooner.
 import ./cut { Ceilings, Cut, is_quickest, nobody_else_gets_out }
 import ./district { District }
 import ./evacuation { Evacuation, Move, audit }
-import ./network { Network, TooManySteps }
+import ./network { Network, TooManySteps, Way }
 import ./timeline { Timeline }
+import ./traffic { Traffic }
 import ./walkable { can_be_walked, out_within }
 
 // A change to the schedule that carries people from one place and step to another.
@@ -24,10 +28,11 @@ type Change =
 // steps, and a search that's led astray doesn't wade through them one by one.
 type Visit { place: Size, step: Size, until: Size, change: Change, next: Size, depth: Size }
 
+// The `until` of a visit to someone who has no route, and so would stay for ever.
+const for_ever = 1 << 56
+
 // The visit at this position still has to be followed up.
 type Lead { priority: Int, at: Size }
-
-Lead is Ordered
 
 // A search first follows up the visits that could get to someone without a route with the most
 // steps to spare, with a slight pull toward those people and toward short paths. Any order gives
@@ -38,38 +43,44 @@ fn priority(visit: Visit, distance: Int) -> Int {
   -6 * spare_steps + 2 * distance + 3 * visit.depth
 }
 
-// Anyone who has no route yet stays where they began, so this is always a schedule that can be
+// Anyone who has no route yet stays where they are, so this is always a schedule that can be
 // walked.
 type Schedule {
   network: Network,
   place_count: Size,
   steps: Size = 0,
   staying: List<Timeline>,  // for each place, how many stay on into the next step
-  walking: List<Timeline>,  // for each way, how many set out along it
+  walking: List<Traffic>,   // for each way, how many set out along it
 
   // Nobody without a route can be brought to a place before this step. Adding routes and steps
   // never changes that, so later searches needn't look there again.
   spent_until: List<Size>,
 
+  work: Int = 0,             // the visits in all the searches
   visits: List<Visit> = [],  // the latest search
+
+  // For each place, the change that led to it on the latest path that passed it.
+  last_changes: List<Change?>,
+
   frontier: Heap<Lead> = Heap(),
   found_until: List<Size>,  // each place's earlier steps are spent, or in a visit
 
-  // How many steps' walk each place was from someone without a route, and how many visits ago that
-  // was. It only steers the search, so it's fine for it to be out of date.
+  // How many steps' walk each place was from someone without a route, and the work when that was
+  // measured. It only steers the search, so it's fine for it to be out of date.
   distances: List<Int> = [],
-  visits_since_measuring: Int = 0,
+  work_at_measuring: Int = 0,
   has_emptied_place: Bool = false,  // since then
 }
 
 fn Schedule.new(district: District) -> Schedule {
   network = Network.of(district)
-  walking = List.filled(network.ways.size, Timeline.of(0))
+  walking = network.ways.map(way => Traffic.new(way.capacity))
   Schedule {
     network,
     place_count: district.places.size,
     staying: district.places.map(place => Timeline.of(place.people)),
     walking,
+    last_changes: List.filled(district.places.size, none),
     spent_until: List.filled(district.places.size, 0),
     found_until: List.filled(district.places.size, 0),
   }
@@ -77,43 +88,79 @@ fn Schedule.new(district: District) -> Schedule {
 
 fn Schedule.without_route(self, place: Int) -> Int { @staying[place].in_the_end() }
 
-// Has this many more set out along a way in this step.
-fn Schedule.add_walkers(edit self, id: Size, step: Int, people: Int) {
-  @walking[id].add(people, step, step + 1)
+// Makes as much of each move as this district has room and people for. They're in order of step.
+fn Schedule.adopt(edit self, moves: [Move]) {
+  for move in moves {
+    id = @network.leaving[move.from].first_where(way => @network.ways[way].passage == move.passage)
+      else continue
+    way = @network.ways[id]
+    people = min(min(move.people, way.capacity), @staying[move.from].at(move.step))
+    @walking[id].add(move.step, people)
+    @staying[move.from].add(-people, move.step, none)
+    @staying[move.to].add(people, move.step + way.travel_steps, none)
+  }
+}
+
+// Counts those whom adopted moves bring to this exit in the newest step as having a route.
+fn Schedule.settle(edit self, exit: Size) -> Int {
+  people = @staying[exit].at(@steps - 1)
+  @staying[exit].add(-people, @steps - 1, none)
+  people
 }
 
 fn Schedule.visit(edit self, place: Size, step: Size, change: Change, next: Size) {
-  until = min((@staying[place].first_empty(step) else @steps) + 1, @steps)
+  until = if @staying[place].first_empty(step) is some(last) { last + 1 } else { for_ever }
   @found_until[place] = until
   depth = if @visits.is_empty() { 0 } else { @visits[next].depth + 1 }
   visit = Visit { place, step, until, change, next, depth }
   lead = Lead { priority: priority(visit, @distances[place]), at: @visits.size }
-  @frontier.push(lead, (a, b) => a < b)
+  @frontier.push(lead, (a, b) => a.priority < b.priority)
   @visits.push(visit)
+  @work += 1
 }
 
-// Visits each neighbor from which this visit's place can be reached in time, at the latest step
-// that will do, unless that's been found already.
-fn Schedule.follow_up(edit self, at: Size) {
-  Visit { place, until, .. } = @visits[at]
+// Visits the neighbor from which this change leads to the visit at `next` in time, at the latest
+// step that will do. It returns false if there's no such step that hasn't been found already.
+inline fn Schedule.step_back(edit self, next: Size, change: Change) -> Bool {
+  Visit { place, until, .. } = @visits[next]
   since = @spent_until[place]
-  for index in 0..@network.entering[place].size {
-    id = @network.entering[place][index]
-    way = @network.ways[id]
-    earliest = max(@found_until[way.from], since - way.travel_steps)
-    if @walking[id].last_other_than(way.capacity, earliest, until - way.travel_steps)
-        is some(start) {
-      @visit(way.from, start, :walk(id), at)
+  match change {
+    :come_up => panic("a path ends where it comes up")
+    :walk(id) => {
+      Way { from, travel_steps, .. } = @network.ways[id]
+      earliest = max(@found_until[from], since - travel_steps)
+      start = @walking[id].last_with_room(earliest, until - travel_steps) else return false
+      @visit(from, start, change, next)
+    }
+    :cancel_walk(id) => {
+      Way { to, travel_steps, .. } = @network.ways[id]
+      earliest = max(@found_until[to] - travel_steps, since)
+      start = @walking[id].last_used(earliest, until) else return false
+      @visit(to, start + travel_steps, change, next)
     }
   }
 
+  true
+}
+
+fn Schedule.follow_up(edit self, at: Size) {
+  place = @visits[at].place
+  for index in 0..@network.entering[place].size {
+    _ = @step_back(at, :walk(@network.entering[place][index]))
+  }
+
   for index in 0..@network.leaving[place].size {
-    id = @network.leaving[place][index]
-    way = @network.ways[id]
-    earliest = max(@found_until[way.to] - way.travel_steps, since)
-    if @walking[id].last_other_than(0, earliest, until) is some(start) {
-      @visit(way.to, start + way.travel_steps, :cancel_walk(id), at)
-    }
+    _ = @step_back(at, :cancel_walk(@network.leaving[place][index]))
+  }
+}
+
+// A new path mostly runs where earlier ones did, so this goes back along those as far as it can.
+// The places that it passes are only followed up if that leads nowhere.
+fn Schedule.retrace(edit self, first: Size) {
+  var at = first
+  while @visits[at].until < for_ever and @last_changes[@visits[at].place] is some(change) {
+    if not @step_back(at, change) { return }
+    at = @visits.size - 1
   }
 }
 
@@ -122,7 +169,7 @@ fn Schedule.measure_distances(edit self) {
   steps = @network.steps_from(starts)
   beyond_reach = steps.filter_map(distance => distance).max() else 0
   @distances = steps.map(distance => distance else beyond_reach)
-  (@visits_since_measuring, @has_emptied_place) = (0, false)
+  (@work_at_measuring, @has_emptied_place) = (@work, false)
 }
 
 // Searches back from the exit in the newest step for a place where someone has no route yet, and
@@ -131,19 +178,21 @@ fn Schedule.search(edit self, exit: Size) -> Size? {
   if @spent_until[exit] == @steps { return none }
 
   for visit in @visits { @found_until[visit.place] = @spent_until[visit.place] }
-  @visits_since_measuring += @visits.size
-  is_due = @has_emptied_place and @visits_since_measuring > @place_count
+  is_due = @has_emptied_place and @work - @work_at_measuring > @place_count
   if @distances.is_empty() or is_due { @measure_distances() }
   @visits.clear()
   @frontier.clear()
   @visit(exit, @steps - 1, :come_up, 0)
 
-  while @frontier.pop((a, b) => a < b) is some(lead) {
+  while @frontier.pop((a, b) => a.priority < b.priority) is some(lead) {
     Visit { place, until, .. } = @visits[lead.at]
-    if @without_route(place) > 0 { return lead.at }
+    if until == for_ever { return lead.at }
 
     // Otherwise a newer visit to the place covers this one's steps too.
-    if until == @found_until[place] { @follow_up(lead.at) }
+    if until == @found_until[place] {
+      @retrace(lead.at)
+      @follow_up(lead.at)
+    }
   }
 
   for visit in @visits { @spent_until[visit.place] = @found_until[visit.place] }
@@ -180,6 +229,7 @@ fn Schedule.augment(edit self, first: Size) -> Int {
     }
   }
 
+  for at in reverse 1..path.size { @last_changes[path[at].0.place] = path[at - 1].0.change }
   @staying[start.place].add(-people, start.step, none)
   if @without_route(start.place) == 0 { @has_emptied_place = true }
   for (Visit { place, step, change, .. }, arrival) in path {
@@ -187,8 +237,8 @@ fn Schedule.augment(edit self, first: Size) -> Int {
     if arrival < step { @staying[place].add(people, arrival, step) }
     match change {
       :come_up => {}
-      :walk(id) => @add_walkers(id, step, people)
-      :cancel_walk(id) => @add_walkers(id, step - @network.ways[id].travel_steps, -people)
+      :walk(id) => @walking[id].add(step, people)
+      :cancel_walk(id) => @walking[id].add(step - @network.ways[id].travel_steps, -people)
     }
   }
 
@@ -205,11 +255,10 @@ fn Schedule.cancel_meetings(edit self) {
     travel_steps = @network.ways[forth].travel_steps
     for step in 0..@steps {
       (from, until) = (max(step - travel_steps, 0), step + travel_steps + 1)
-      while @walking[forth].at(step) > 0
-          and @walking[back].last_other_than(0, from, until) is some(other) {
+      while @walking[forth].at(step) > 0 and @walking[back].last_used(from, until) is some(other) {
         meeting = min(@walking[forth].at(step), @walking[back].at(other))
-        @add_walkers(forth, step, -meeting)
-        @add_walkers(back, other, -meeting)
+        @walking[forth].add(step, -meeting)
+        @walking[back].add(other, -meeting)
       }
     }
   }
@@ -227,22 +276,33 @@ fn Schedule.moves(self) -> List<Move> {
   moves
 }
 
+// A quickest flow, and how many visits it took to find.
+pub type Solution { pub readonly flow: Evacuation, work: Int }
+
 pub fn solve(district: District, max_steps: Int) -> Evacuation {
+  solve_like(district, max_steps, none).flow
+}
+
+// `similar` is for a district with the same places and passages, and changes no time or count. It
+// saves most of the work if few people need another route. If many do, starting afresh is quicker.
+pub fn solve_like(district: District, max_steps: Int, similar: read Solution?) -> Solution {
   // These hold because the answer is checked at the end, and not by a proof of the search.
-  claim if succeeds { can_be_walked(district, result.moves) }
-  claim if succeeds { result.counts_everyone_once(district) }
-  claim if succeeds { result.leaves_only_the_trapped(district) }
-  claim if succeeds { result.times_its_moves(district) }
+  claim if succeeds { can_be_walked(district, result.flow.moves) }
+  claim if succeeds { result.flow.counts_everyone_once(district) }
+  claim if succeeds { result.flow.leaves_only_the_trapped(district) }
+  claim if succeeds { result.flow.times_its_moves(district) }
   claim if succeeds {
-    out_within(district, result.moves, result.steps(), district.places.size) == result.reached
+    out_within(district, result.flow.moves, result.flow.steps(), district.places.size)
+      == result.flow.reached
   }
 
-  claim if succeeds { is_quickest(district, result) }
+  claim if succeeds { is_quickest(district, result.flow) }
 
   // So nothing that can be walked gets as many out a step sooner.
   claim every moves: [Move] {
-    if succeeds and result.steps() > 0 and can_be_walked(district, moves) {
-      out_within(district, moves, result.steps() - 1, district.places.size) < result.reached
+    if succeeds and result.flow.steps() > 0 and can_be_walked(district, moves) {
+      out_within(district, moves, result.flow.steps() - 1, district.places.size)
+        < result.flow.reached
     }
   }
 
@@ -251,14 +311,23 @@ pub fn solve(district: District, max_steps: Int) -> Evacuation {
     if has_way_out { underground += district.places[at].people }
   }
 
+  // Each step reads through the later steps' adopted moves, some 64 in the time of one visit.
+  allowed_work = similar.map(known => known.work / 8 - known.flow.steps().pow(2) / 64)
+  if similar is some(known) { schedule.adopt(known.flow.moves) }
+
   // After each step, the places and steps that are spent form a minimum cut.
   var ceilings = Ceilings.new(district)
   while underground > 0 {
+    if allowed_work is some(most) and schedule.work > most {
+      return solve_like(district, max_steps, none)
+    }
+
     if schedule.steps >= max_steps { fail TooManySteps.for_any_flow }
     ceilings.add(Cut { deadline: schedule.steps, beyond_until: copy schedule.spent_until })
     schedule.steps += 1
     for at, place in district.places {
       if not place.is_exit { continue }
+      underground -= schedule.settle(at)
       while schedule.search(at) is some(found) { underground -= schedule.augment(found) }
     }
   }
@@ -273,5 +342,5 @@ pub fn solve(district: District, max_steps: Int) -> Evacuation {
   }
 
   proof nobody_else_gets_out(district, evacuation)
-  evacuation
+  Solution { flow: evacuation, work: schedule.work }
 }

@@ -52,6 +52,26 @@ test "finds the quickest flow when walks and queues are long" (seed: u64) {
   expect solve(district, 10_000).reached == 10 * solve(samples.tangle(seed, 8), 1000).reached
 }
 
+test "starting from a similar district's flow changes no time and no count" (seed: u64) {
+  district = each(samples.tangle(seed, 12), samples.grid(seed, 3, 3))
+
+  // The work decides whether it gives up at once, partway or never.
+  similar = Solution { flow: solve(district, 1000), work: each(0, 300, 1_000_000_000) }
+  for at, passage in district.passages {
+    for changed in [
+      Passage { ..passage, is_closed: not passage.is_closed },
+      Passage { ..passage, width: passage.width + 2 },
+      Passage { ..passage, width: 1, length: 3 },
+    ] {
+      var other = copy district
+      other.passages[at] = changed
+      afresh = solve(other, 1000)
+      adapted = solve_like(other, afresh.steps(), similar).flow
+      expect adapted.arrivals == afresh.arrivals and adapted.final_counts == afresh.final_counts
+    }
+  }
+}
+
 test "nobody meets anyone head on" (seed: u64) {
   district = samples.tangle(seed, 14)
   moves = solve(district, 1000).moves

@@ -1,5 +1,5 @@
-// A count for every step, kept as the steps at which it changes. A passage that's full or empty for
-// an hour is then as quick to look through as one step.
+// A count for every step, kept as the steps at which it changes. A crowd that stays put for an hour
+// is then as quick to look through as one step.
 
 // The count is this from the step on, until the next entry's.
 type Entry { step: Int, count: Int }
@@ -34,13 +34,6 @@ pub fn Timeline.least(self, from: Int, until: Int?) -> Int {
 // The first step from this one on whose count is 0.
 pub fn Timeline.first_empty(self, from: Int) -> Int? {
   max(from, (try @entries[@find(from)..].first_where(entry => entry.count == 0)).step)
-}
-
-// The last of these steps that doesn't have this count.
-pub fn Timeline.last_other_than(self, count: Int, from: Int, until: Int) -> Int? {
-  if until <= from { return none }
-  entry = @entries[@find(until - 1)]
-  if entry.count != count { until - 1 } else if entry.step > from { entry.step - 1 } else { none }
 }
 
 pub fn Timeline.add(edit self, amount: Int, from: Int, until: Int?) {

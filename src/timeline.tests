@@ -15,10 +15,8 @@ test "answers as a list with a count for each step does" (changes: List<(Amount,
     expect timeline.at(from) == counts[from]
     expect timeline.least(from, none) == counts[from..].min()
     expect timeline.first_empty(from) == counts[from..].find(0).map(at => from + at)
-    for until in from..=counts.size {
-      expect until == from or timeline.least(from, until) == counts[from..until].min()
-      expect timeline.last_other_than(1, from, until)
-        == counts[from..until].find_last_where(count => count != 1).map(at => from + at)
+    for until in from + 1..=counts.size {
+      expect timeline.least(from, until) == counts[from..until].min()
     }
   }
 }

@@ -2,7 +2,7 @@
 import parallel
 import ./district { District, Measure, Passage, Seconds, Thousandths }
 import ./evacuation { Evacuation }
-import ./quickest
+import ./quickest { Solution }
 
 // What widening one flight of stairs, and nothing else, saves in the quickest flow.
 pub data Gain { stairs: Size, steps: Int, person_steps: i128 }
@@ -12,19 +12,20 @@ pub data TooWide { stairs: Text }
 // Every open flight of stairs that would save anyone any time. They're ranked by the clearing time,
 // then by everyone's times added up, and then by their order in the plan. `now` is the quickest
 // flow.
-pub fn rank(district: District, now: Evacuation, extra_width: Measure) -> List<Gain> {
-  gains = parallel.map(ever_full_stairs(district, now), stairs => {
+pub fn rank(district: District, now: Solution, extra_width: Measure) -> List<Gain> {
+  gains = parallel.map(ever_full_stairs(district, now.flow), stairs => {
     var widened = copy district.passages
     widened[stairs].width = Measure.of(widened[stairs].width + extra_width)
       else fail TooWide { stairs: widened[stairs].name }
-    after = quickest.solve(District { ..district, passages: widened }, now.steps()) catch _ {
+    wider = District { ..district, passages: widened }
+    after = quickest.solve_like(wider, now.flow.steps(), now) catch _ {
       panic("wider stairs are never slower")
     }
 
     Gain {
       stairs,
-      steps: now.steps() - after.steps(),
-      person_steps: now.person_steps() - after.person_steps(),
+      steps: now.flow.steps() - after.flow.steps(),
+      person_steps: now.flow.person_steps() - after.flow.person_steps(),
     }
   })
 
