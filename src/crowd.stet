@@ -11,12 +11,12 @@ import ./walkable { can_be_walked, out_within }
 pub type Crowd {
   pub readonly network: Network,
   pub readonly signed_ways: List<Size?>,  // for each place, the way that its sign points along
-  people: List<Int>,
   max_steps: Int,
 
-  // For each place, who comes out at the far end of its signed way. At a place with no sign, such
-  // as an exit, it's who arrives.
-  pub readonly flows: List<Stream>,
+  // For each place, its own people and all who come to it. A junction may have hundreds of shops,
+  // so this is kept up to date, and not added up again for each turn.
+  pub readonly coming: List<Stream>,
+  flows: List<Stream>,  // for each place, who comes out at the far end of its signed way
 }
 
 pub fn Crowd.new(district: District, signs: Signs, max_steps: Int) -> Crowd {
@@ -25,30 +25,37 @@ pub fn Crowd.new(district: District, signs: Signs, max_steps: Int) -> Crowd {
   var crowd = Crowd {
     network,
     signed_ways,
-    people: district.places.map(place => Int(place.people)),
     max_steps,
+    coming: district.places.map(place => Stream.of(place.people)),
     flows: List.filled(district.places.size, Stream.of(0)),
   }
 
-  for place in signs.farthest_first() { crowd.flows[place] = crowd.flow_at(place) }
+  for place in signs.farthest_first() {
+    if crowd.signed_ways[place] is some(id) { _ = crowd.set_flow(place, crowd.flow_along(id)) }
+  }
+
   crowd
 }
 
-// Works out a place's flow from those of the places whose signs point to it.
-fn Crowd.flow_at(self, place: Size) -> Stream {
-  var coming = Stream.of(@people[place])
-  for id in @network.entering[place] {
-    from = @network.ways[id].from
-    if @signed_ways[from] == id { coming = coming.plus(@flows[from]) }
-  }
-
-  flow = coming.along(@network.ways[@signed_ways[place] else return coming])
+fn Crowd.flow_along(self, id: Size) -> Stream {
+  way = @network.ways[id]
+  flow = @coming[way.from].along(way)
   if flow.steps() > @max_steps { fail TooManySteps.for_these_signs }
   flow
 }
 
-// What it takes to turn a sign back: its old way, and each flow that was replaced since, in order.
-pub type Undo { place: Size, way: Size?, flows: List<(Size, Stream)> = [] }
+// A place's flow, and who came to the next place, before that flow was changed.
+type Replaced { place: Size, flow: Stream, next: Size, coming: Stream }
+
+fn Crowd.set_flow(edit self, place: Size, take flow: Stream) -> Replaced {
+  next = @next_place(place) else panic("a place with a way out has a sign")
+  now_coming = @coming[next].minus(@flows[place]).plus(flow)
+  coming = replace(edit @coming[next], now_coming)
+  Replaced { place, flow: replace(edit @flows[place], flow), next, coming }
+}
+
+// What it takes to turn a sign back: its old way, and all that was replaced since, in order.
+pub type Undo { place: Size, way: Size?, replaced: List<Replaced> = [] }
 
 // Points a place's sign along this way, which mustn't lead back to it. If emptying the district
 // would then take too many steps, it returns none and leaves things as they were.
@@ -58,10 +65,12 @@ pub fn Crowd.turn_sign(edit self, id: Size) -> Undo? {
   old_next = @next_place(place) else panic("a place with a way out has a sign")
   new_next = @network.ways[id].to
   meeting = @meeting_place(old_next, new_next)
+  undo.replaced.push(@set_flow(place, Stream.of(0)))
   @signed_ways[place] = id
   {
+    undo.replaced.push(@set_flow(place, @flow_along(id)))
+
     // Where the two routes have met, a queue often hides the turn from the rest of the way.
-    undo.flows.push((place, replace(edit @flows[place], @flow_at(place))))
     @update_from(old_next, meeting, edit undo)
     @update_from(new_next, none, edit undo)
   } catch _ {
@@ -74,7 +83,10 @@ pub fn Crowd.turn_sign(edit self, id: Size) -> Undo? {
 
 pub fn Crowd.turn_back(edit self, take undo: Undo) {
   @signed_ways[undo.place] = undo.way
-  while undo.flows.pop() is some((place, flow)) { @flows[place] = flow }
+  while undo.replaced.pop() is some(Replaced { place, flow, next, coming }) {
+    @flows[place] = flow
+    @coming[next] = coming
+  }
 }
 
 // The first place that the signs lead to from both of these. It's none if they lead to two exits.
@@ -98,10 +110,11 @@ fn Crowd.signs_left(self, start: Size) -> Int {
 fn Crowd.update_from(edit self, start: Size, stop: Size?, edit undo: Undo) {
   var place = start
   while place != stop {
-    flow = @flow_at(place)
+    id = @signed_ways[place] else return
+    flow = @flow_along(id)
     if flow == @flows[place] { return }
-    undo.flows.push((place, replace(edit @flows[place], flow)))
-    place = @next_place(place) else return
+    undo.replaced.push(@set_flow(place, flow))
+    place = @network.ways[id].to
   }
 }
 

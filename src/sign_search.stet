@@ -33,7 +33,7 @@ fn Arrivals.of(flow: Stream) -> Arrivals {
 
 fn Search.new(take start: Crowd) -> Search {
   var exits = Map<Size, Arrivals>()
-  for exit in start.network.exits { exits[exit] = Arrivals.of(start.flows[exit]) }
+  for exit in start.network.exits { exits[exit] = Arrivals.of(start.coming[exit]) }
   Search { crowd: start, exits }
 }
 
@@ -104,7 +104,7 @@ fn Search.try_turns(edit self, detour: [Size], should_keep: fn(Search) -> Bool) 
   var undos = List<Undo>()
   for id in reverse detour { undos.push(@crowd.turn_sign(id) else break) }
   if undos.size == detour.size {
-    for exit in exits { @exits[exit] = Arrivals.of(@crowd.flows[exit]) }
+    for exit in exits { @exits[exit] = Arrivals.of(@crowd.coming[exit]) }
     if should_keep(self) { return true }
   }
 
