@@ -14,4 +14,5 @@ for number in range(count):
     layout = dict(step=step, seed=rng.randrange(1000), rows=rng.choice((1, 2, 3, 5, 10, 15)),
                   back_doors=number % 2 == 0, exits_within=(0.1, 0.1, 1, 0.5)[number % 4])
     for show in ("report", "losses"):
-        timely_output(show, **layout)
+        # Back doors and exits at one end together can take 9 s, which a slower machine has to pass.
+        timely_output(show, leeway=2 if number % 4 == 0 else 1, **layout)

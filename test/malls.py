@@ -41,9 +41,9 @@ EXITS_AT_ONE_END = dict(rows=3, exits_within=0.1)
 BACK_DOORS = dict(rows=2, back_doors=True)
 
 
-def timely_output(show, **layout):
+def timely_output(show, leeway=1, **layout):
     """The limit is in processor time, so that a busy machine passes too."""
-    seconds = 60 if layout["step"] == 1 else 10
+    seconds = leeway * (60 if layout["step"] == 1 else 10)
 
     def limit_time():
         resource.setrlimit(resource.RLIMIT_CPU, (CORES * seconds, CORES * seconds))
