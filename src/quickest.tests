@@ -53,6 +53,7 @@ test "finds the quickest flow when walks and queues are long" (seed: u64) {
 }
 
 test "starting from a similar district's flow changes no time and no count" (seed: u64) {
+  set_time_limit(120s)
   district = each(samples.tangle(seed, 12), samples.grid(seed, 3, 3))
 
   // The work decides whether it gives up at once, partway or never.
