@@ -1,28 +1,17 @@
 # Notes
 
-## Open questions
-None.
-
 ## Rules that must always hold
-1. Every person is counted exactly once, as reaching an exit or as cut off.
-2. Nobody is called cut off who has a way out.
-3. No passage carries more than its whole-number capacity in a step, both directions together, and closed ones carry nobody, whether the plan or `--close` closed them.
-4. Following the proposed signs never leads in a circle, and ends at an exit. So a blocked sign is changed even where nobody passes, with as few others as it takes.
-5. The quickest times, for half, 90% and all, can really be walked, and nothing is quicker.
-6. Rounding never makes a passage look wider or shorter than it is.
-7. The flow behind "Proposed signs" keeps to the printed signs, and takes no longer than they need.
-8. Every time that's printed is that of a flow's moves.
-9. From every place, the nearest-exit signs lead along a shortest walk to the street, and they're the same signs whatever the step.
-10. In a small district, no signs get everyone out sooner than the proposed ones.
-11. In any district, the proposed signs are never slower than the nearest-exit signs.
-12. Under today's signs, whatever is closed, everyone who has a way out reaches the street, and nobody turns back twice.
-13. Each row of `--show losses` agrees with a run that closes that flight by `--close`.
-14. Unless someone turns back, the proposed signs are never slower than today's.
-15. Leaving a sign as it is where nobody passes never changes a time or a count, or a proposed sign that anyone passes.
-16. A plan with no sign line has no sign left as it is: its report and listings have the search's signs, even with `--close`.
-17. In a plan with a sign line, whoever turns back, the proposed signs never have a longer clearing time than the repaired signs, nor the same with a longer total time.
-18. Where anyone passes, the proposed signs differ from the repaired signs only if the proposal saves time.
-19. The report never calls widening useless for a flight whose widening was rounded away.
+1. Every person is counted exactly once, as reaching an exit or as cut off, and nobody is called cut off who has a way out.
+2. No passage carries more than its whole-number capacity in a step, both directions together, and closed ones carry nobody, whether the plan or `--close` closed them.
+3. Rounding never makes a passage look wider or shorter than it is, and the report never calls widening useless for a flight whose widening was rounded away.
+4. Every time that's printed is that of moves that can really be walked. Nothing beats the quickest times for half, 90% and all. The flow behind "Proposed signs" keeps to the printed signs, and takes no longer than they need.
+5. Following the proposed signs never leads in a circle, and ends at an exit. So a blocked sign is changed even where nobody passes, with as few others as it takes.
+6. From every place, the nearest-exit signs lead along a shortest walk to the street, and they're the same signs whatever the step.
+7. The proposed signs are never slower than the nearest-exit signs. In a small district, they're never slower than any signs.
+8. In a plan with a sign line, the proposed signs never have a longer clearing time than the repaired signs, nor the same with a longer total time. Where anyone passes, they differ from the repaired signs only if the proposal saves time. So unless someone turns back, they're never slower than today's.
+9. Signs are left as they are only in a plan with a sign line. Leaving one where nobody passes never changes a time, a count or a proposed sign that anyone passes.
+10. Under today's signs, whatever is closed, everyone who has a way out reaches the street, and nobody turns back twice.
+11. Each row of `--show losses` agrees with a run that closes that flight by `--close`.
 
 ## Other rules
 - Measures run from 0.001 to 10,000 with at most three decimals, a step is 1 to 10,000 whole seconds, and an area holds at most a billion people. These ranges only keep the arithmetic exact.
