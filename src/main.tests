@@ -3,6 +3,7 @@ import random
 import server/scenarios { CommandResult, run_command, start_command, write_file }
 import ./district { Passage, Thousandths }
 import ./model
+import ./plans { hall_and_cellar_plan }
 import ./samples
 
 // The hall's crowd can use both stairs at once, unless a sign sends everyone the same way.
@@ -18,7 +19,7 @@ const small_plan = """
   stairs S1 hall south length=18 width=2
   """
 
-fn with_tool(scene: fn()) {
+pub fn with_tool(scene: fn()) {
   scenarios.run(main, autostart: false, files: [("small", small_plan)], scene)
 }
 
@@ -485,6 +486,13 @@ test "closes passages for one run" with scenarios {
   })
 }
 
+test "--close takes the name of a passage, and not of a place" with scenarios {
+  with_tool(() => {
+    expect run_command("- --close hall", input: hall_and_cellar_plan)
+      == refusal(2, "--close: no passage is named 'hall'")
+  })
+}
+
 test "gives no times if nobody can leave" with scenarios {
   with_tool(() => {
     expect run_command("-", input: "area a people=1200") == CommandResult {
@@ -511,6 +519,16 @@ test "gives up after the steps that it's allowed" with scenarios {
     expect run_command("small --max-steps 19") == refusal(
       1,
       "emptying the district takes over 19 steps: use a longer step, or raise --max-steps",
+    )
+  })
+}
+
+test "the nearest-exit signs can take too many steps, though the quickest flow doesn't"
+    with scenarios {
+  with_tool(() => {
+    expect run_command("- --max-steps 15", input: hall_and_cellar_plan) == refusal(
+      1,
+      "following signs to the nearest exit takes over 15 steps: use a longer step, or raise --max-steps",
     )
   })
 }
