@@ -7,11 +7,12 @@
 import ./crowd { Crowd }
 import ./district { District }
 import ./network { Network }
+import ./score { Score }
 import ./signs { Signs }
 import ./stream { Stream }
 
-// The clearing time, then everyone's times added up, and then their walks added up.
-type Cost { steps: Int = 0, person_steps: i128 = 0, walked: i128 = 0 }
+// Among signs with the same score, those are best under which everyone's walks add up to least.
+type Cost { score: Score = Score {}, walked: i128 = 0 }
 
 Cost is Ordered
 
@@ -24,16 +25,16 @@ type Search {
   best_cost: Cost,
 }
 
-// The best signs there are, or none if the known signs' clearing time and total time, which are
-// `score`, can't be beaten. A place that nobody passes keeps its known sign.
-pub fn beating(district: District, known: Signs, score: (Int, i128), max_steps: Int) -> Signs? {
+// The best signs there are, or none if the known signs' `score` can't be beaten. A place that
+// nobody passes keeps its known sign.
+pub fn beating(district: District, known: Signs, score: Score, max_steps: Int) -> Signs? {
   start = Crowd.new(district, known, max_steps)
   Crowd { network, signed_ways, .. } = start
   var search = Search {
     network,
     chosen: List.filled(district.places.size, none),
     arriving: district.places.map(place => Stream.of(place.people)),
-    best_cost: Cost { steps: score.0, person_steps: score.1 },
+    best_cost: Cost { score },
   }
 
   var cost = Cost {}
@@ -48,8 +49,7 @@ pub fn beating(district: District, known: Signs, score: (Int, i128), max_steps: 
     }
 
     if not choices.is_empty() { search.choices.push((place, choices)) }
-    cost.steps = max(cost.steps, search.arriving[place].steps())
-    cost.person_steps += search.arriving[place].person_steps()
+    cost.score = cost.score.joined(Score.of(search.arriving[place]))
   }
 
   search.choose(cost)
@@ -83,11 +83,11 @@ fn Search.choose(edit self, cost: Cost) {
   (place, ids) = @choices[busiest]
 
   // These people no longer count as being out when they get here.
-  person_steps = cost.person_steps - @arriving[place].person_steps()
+  score = cost.score.without(@arriving[place])
   for id in copy ids {
     if @leads_to(id, place) { continue }
     @chosen[place] = id
-    @send(most, id, @joined(id), Cost { ..cost, person_steps })
+    @send(most, id, @joined(id), Cost { ..cost, score })
     @chosen[place] = none
   }
 }
@@ -101,8 +101,7 @@ fn Search.send(edit self, people: Int, id: Size, take arriving: Stream, take cos
   if @chosen[place] is some(next) {
     @send(people, next, @joined(next).minus(before.along(@network.ways[next])), cost)
   } else {
-    cost.steps = max(cost.steps, @arriving[place].steps())
-    cost.person_steps += @arriving[place].person_steps() - before.person_steps()
+    cost.score = cost.score.without(before).joined(Score.of(@arriving[place]))
     @choose(cost)
   }
 

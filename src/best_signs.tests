@@ -8,11 +8,13 @@ test "finds the least time, then the least total time, and then the least walkin
   district = each(samples.tangle(seed, 12), samples.grid(seed, 3, 3))
   nearest = nearest_exit_signs(district)
   least = model.least_cost(district)
-  best = beating(district, nearest, (least.0, least.1 + 1), 1000) else panic("it missed the best")
+  (steps, person_steps, _) = least
+  best = beating(district, nearest, Score { steps, person_steps: person_steps + 1 }, 1000)
+    else panic("it missed the best")
   expect model.cost_of(district, best.at) == least
 
   // Less walking alone isn't a reason to replace the known signs.
-  expect beating(district, nearest, (least.0, least.1), 1000) is none
+  expect beating(district, nearest, Score { steps, person_steps }, 1000) is none
 }
 
 test "people who are cut off don't count against better signs" {
@@ -25,6 +27,7 @@ test "people who are cut off don't count against better signs" {
     """)
 
   // The wide stairs take 10 steps, so only the total time can tell them from this score.
-  best = beating(district, nearest_exit_signs(district), (10, 70 * 10), 1000)
+  score = Score { steps: 10, person_steps: 70 * 10 }
+  best = beating(district, nearest_exit_signs(district), score, 1000)
   expect (best else panic("it missed the wide stairs")).at[0]?.passage == 1
 }

@@ -3,6 +3,7 @@
 import ./district { District }
 import ./evacuation { Evacuation, Move, audit }
 import ./network { Network, TooManySteps }
+import ./score { Score }
 import ./signed_flow { is_kept_to, is_quickest_under, is_shown_quickest, keeps_to }
 import ./signs { Sign, Signs }
 import ./stream { Stream }
@@ -119,6 +120,12 @@ fn Crowd.update_from(edit self, start: Size, stop: Size?, edit undo: Undo) {
 }
 
 pub fn Crowd.next_place(self, place: Size) -> Size? { @network.ways[try @signed_ways[place]].to }
+
+pub fn Crowd.score(self) -> Score {
+  var score = Score {}
+  for exit in @network.exits { score = score.joined(Score.of(@coming[exit])) }
+  score
+}
 
 fn Crowd.moves(self) -> List<Move> {
   var moves = List<Move>()

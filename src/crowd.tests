@@ -95,3 +95,11 @@ test "the crowd is shown to be as quick as any signs allow" (seed: u64) {
   expect follow(district, random_signs(district, seed), 1000).reached
     == quickest.solve(district, 1000).reached
 }
+
+test "a crowd's score is that of its audited moves" (seed: u64) {
+  district = samples.tangle(seed, 14)
+  signs = random_signs(district, seed)
+  flow = follow(district, signs, 1000)
+  expect Crowd.new(district, signs, 1000).score()
+    == Score { steps: flow.steps(), person_steps: flow.person_steps() }
+}

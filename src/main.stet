@@ -2,7 +2,7 @@
 import cli
 import io
 import system
-import ./crowd
+import ./crowd { Crowd }
 import ./cut { is_quickest }
 import ./district { District, Measure, UnknownPassage }
 import ./evacuation { Evacuation }
@@ -84,11 +84,11 @@ fn propose(district: District, today: TodaysSigns?, max_steps: Int) -> Signs {
 
 // Whether the signs clear the district sooner than the others do, or as soon with less time in all.
 fn saves_time(district: District, signs: Signs, others: Signs, max_steps: Int) -> Bool {
-  flow = crowd.follow(district, signs, max_steps)
+  score = Crowd.new(district, signs, max_steps).score()
 
   // The others are only followed for as long as they could still tie, so they cause no refusal.
-  other_flow = crowd.follow(district, others, flow.steps()) catch _ { return true }
-  (flow.steps(), flow.person_steps()) < (other_flow.steps(), other_flow.person_steps())
+  other_crowd = Crowd.new(district, others, score.steps) catch _ { return true }
+  score < other_crowd.score()
 }
 
 fn full_report(district: District, today: TodaysSigns?, options: Options) -> Text {

@@ -6,6 +6,7 @@ import random
 import ./best_signs
 import ./crowd { Crowd, Undo }
 import ./district { District }
+import ./score { Score }
 import ./signs { Signs }
 import ./stream { Stream }
 
@@ -17,18 +18,15 @@ const last_temperature = 0.0003
 const trials_per_choice = 300
 const min_trials = 5000
 
-// What makes signs better: the clearing time, and then everyone's times added up.
-type Score = (Int, i128)
-
 // The crowd, and what its arrivals at each exit add up to.
 type Search { crowd: Crowd, exits: Map<Size, Arrivals> }
 
 // The clearing time alone gives a search nothing to follow, as most turns leave it unchanged. So a
 // run lowers the lateness, in which the last people count most.
-type Arrivals { steps: Int, person_steps: i128, lateness: F64 }
+type Arrivals { score: Score, lateness: F64 }
 
 fn Arrivals.of(flow: Stream) -> Arrivals {
-  Arrivals { steps: flow.steps(), person_steps: flow.person_steps(), lateness: flow.sixth_powers() }
+  Arrivals { score: Score.of(flow), lateness: flow.sixth_powers() }
 }
 
 fn Search.new(take start: Crowd) -> Search {
@@ -38,13 +36,9 @@ fn Search.new(take start: Crowd) -> Search {
 }
 
 fn Search.score(self) -> Score {
-  var steps = 0, person_steps = i128(0)
-  for _, arrivals in @exits {
-    steps = max(steps, arrivals.steps)
-    person_steps += arrivals.person_steps
-  }
-
-  (steps, person_steps)
+  var score = Score {}
+  for _, arrivals in @exits { score = score.joined(arrivals.score) }
+  score
 }
 
 fn Search.lateness(self) -> F64 {
@@ -195,5 +189,5 @@ pub fn improve(district: District, start: Signs, max_steps: Int, rival: Signs? =
 // The score is that of signs that need no more than `max_steps`, so any that need more are worse.
 fn beats(district: District, signs: Signs, score: Score, max_steps: Int) -> Bool {
   start = Crowd.new(district, signs, max_steps) catch _ { return false }
-  Search.new(start).score() < score
+  start.score() < score
 }
