@@ -2,7 +2,7 @@
 import cli
 import io
 import system
-import ./crowd { Crowd }
+import ./crowd
 import ./cut { is_quickest }
 import ./district { District, Measure, UnknownPassage }
 import ./evacuation { Evacuation }
@@ -11,6 +11,7 @@ import ./losses
 import ./nearest_exit { are_nearest, nearest_exit_signs }
 import ./network { TooManySteps }
 import ./plan
+import ./proposal { propose }
 import ./quickest
 import ./report { Approach }
 import ./sign_search
@@ -18,7 +19,6 @@ import ./signed_flow { is_quickest_under, keeps_to }
 import ./signs { Signs }
 import ./today { Circle, TodaysSigns }
 import ./turning_back
-import ./unpassed { move_people_alike }
 import ./walkable { can_be_walked, stays_out_of }
 import ./widening
 
@@ -53,44 +53,7 @@ spec fn is_what_signs_give(signs: Signs, district: District, evacuation: Evacuat
     and is_quickest_under(signs, district, evacuation)
 }
 
-// Here and below, `today` is none for a plan with no sign line.
-fn propose(district: District, today: TodaysSigns?, max_steps: Int) -> Signs {
-  // With no sign line, the proposal is what the search finds.
-  claim if succeeds and today is none { sign_search.improve(district, _, _, _) returned result }
-
-  // Otherwise people move as under the search's signs if those save time, and else as under the
-  // repaired signs. So leaving a sign where nobody passes never changes a time or a count.
-  claim if succeeds and today is some(hung) {
-    any saves_time(compared_in, found, repaired, _) returned is_saving {
-      compared_in == district
-        and sign_search.improve(district, _, _, _) returned found
-        and TodaysSigns.repaired(hung, district) returned repaired
-        and move_people_alike(district, if is_saving { found } else { repaired }, result)
-    }
-  }
-
-  nearest = nearest_exit_signs(district)
-  hung = today else return sign_search.improve(district, nearest, max_steps)
-  repaired = hung.repaired(district)
-  found = sign_search.improve(district, nearest, max_steps, repaired)
-  chosen = if saves_time(district, found, repaired, max_steps) {
-    found
-  } else {
-    unpassed.where_passed(district, repaired, elsewhere: found.at)
-  }
-
-  unpassed.keep_todays_signs(district, chosen, hung)
-}
-
-// Whether the signs clear the district sooner than the others do, or as soon with less time in all.
-fn saves_time(district: District, signs: Signs, others: Signs, max_steps: Int) -> Bool {
-  score = Crowd.new(district, signs, max_steps).score()
-
-  // The others are only followed for as long as they could still tie, so they cause no refusal.
-  other_crowd = Crowd.new(district, others, score.steps) catch _ { return true }
-  score < other_crowd.score()
-}
-
+// `today` is none for a plan with no sign line.
 fn full_report(district: District, today: TodaysSigns?, options: Options) -> Text {
   claim before report.head_count(_, counted) { is_real(district, counted) }
   claim before report.times(timed, _) { timed == district }
@@ -235,7 +198,7 @@ fn answer(plan_bytes: [u8], options: Options) -> Text {
   claim before propose(district, today, _) { (today is not none) == district.has_sign_lines() }
 
   // The search never returns slower signs than it starts from, so it has to start from these.
-  claim before sign_search.improve(district, start, _, _) { are_nearest(start, district) }
+  claim before sign_search.improve(district, start, _) { are_nearest(start, district) }
 
   planned = plan.parse(plan_bytes.utf8() else fail NotUtf8 {})
   if not planned.places.any(place => place.is_area) { fail NoArea {} }

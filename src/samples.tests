@@ -2,6 +2,7 @@
 import random
 import ./district { District, Pace, Passage, Place, Thousandths }
 import ./model
+import ./plan
 
 // With a step of 1 s and this pace, a width is a capacity and a length is a number of steps.
 const unit_pace = Pace { speed: 1, density: 1 }
@@ -92,4 +93,41 @@ pub fn nearly_empty(take district: District) -> District {
   first = district.places.find_where(place => place.people > 0) else return district
   for at in first + 1..district.places.size { district.places[at].people = 0 }
   district
+}
+
+// To make a district count as large, this adds passages between two more exits. They change
+// nobody's route, but they leave the annealing to find the signs alone.
+pub fn sized(take district: District, is_large: Bool) -> District {
+  if is_large {
+    (from, to) = (district.places.size, district.places.size + 1)
+    district.places.grow_by(2, Place { name: "street", is_exit: true })
+    district.passages.grow_by(25, Passage { ..district.passages[0], from, to, is_closed: false })
+    expect not district.is_small()
+  }
+
+  district
+}
+
+// The plan's lines for a wide corridor from the hall, with a junction every metre, that ends in
+// stairs.
+pub fn arcade(name: Str, junctions: Int, stairs_width: Int, exit: Str) -> Text {
+  var lines = "", last = "hall"
+  for at in 0..junctions {
+    next = "{name}-{at}"
+    lines.add("junction {next}\ncorridor {next} {last} {next} length=1 width=20\n")
+    last = next
+  }
+
+  "{lines}stairs {name} {last} {exit} length=1 width={stairs_width}\n"
+}
+
+pub fn hall_with(people: Int, arcades: Str) -> District {
+  plan.parse("""
+    step 1
+    walking stairs speed=1 density=1
+    area hall people={people}
+    exit north
+    exit south
+    {arcades}
+    """)
 }

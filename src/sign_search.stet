@@ -6,6 +6,7 @@ import random
 import ./best_signs
 import ./crowd { Crowd, Undo }
 import ./district { District }
+import ./network { Network }
 import ./score { Score }
 import ./signs { Signs }
 import ./stream { Stream }
@@ -147,47 +148,45 @@ fn Search.polish(edit self, choices: [Size]) {
   }
 }
 
-fn polished(district: District, signs: Signs, choices: [Size], max_steps: Int) -> (Score, Signs) {
+// The ways that are worth trying, with each place's together.
+fn all_choices(network: Network) -> List<Size> {
+  var choices = List<Size>()
+  for place in 0..network.leaving.size { choices.extend(network.real_choices(place)) }
+  choices
+}
+
+fn polished(district: District, signs: Signs, max_steps: Int) -> (Score, Signs) {
   claim if succeeds { result.1.suit(district) and result.1.cover(district) }
 
   var search = Search.new(Crowd.new(district, signs, max_steps))
-  search.polish(choices)
+  search.polish(all_choices(search.crowd.network))
   (search.score(), crowd.signs_along(district, search.crowd.network, search.crowd.signed_ways))
 }
 
-// The signs in `start` have to empty the district within `max_steps`. The result is never worse
-// than them, or than the `rival`, which is only used if it beats what the search finds.
-pub fn improve(district: District, start: Signs, max_steps: Int, rival: Signs? = none) -> Signs {
+// Improves these signs one turn at a time, with no annealing. They have to empty the district
+// within `max_steps`.
+pub fn polish(district: District, signs: Signs, max_steps: Int) -> Signs {
+  polished(district, signs, max_steps).1
+}
+
+// The signs in `start` have to empty the district within `max_steps`. The result is never worse.
+pub fn improve(district: District, start: Signs, max_steps: Int) -> Signs {
   claim if succeeds {
     result == start or (result.suit(district) and result.cover(district))
   }
 
   first = Crowd.new(district, start, max_steps)
-  network = first.network
-  var choices = List<Size>()
-  for place in 0..district.places.size { choices.extend(network.real_choices(place)) }
+  choices = all_choices(first.network)
   if choices.is_empty() { return start }
 
   results = parallel.map(List.filled_by(first_temperatures.size, run => Size(run)), run => {
     var search = Search.new(first)
-    best = crowd.signs_along(district, network, search.anneal(choices, run))
-    polished(district, best, choices, max_steps)
+    best = crowd.signs_along(district, first.network, search.anneal(choices, run))
+    polished(district, best, max_steps)
   })
 
   (score, found) = results.min_by(((score, _)) => score) else panic("there's a run")
-  better = if district.is_small() {
-    best_signs.beating(district, found, score, max_steps)
-  } else if rival is some(signs) and beats(district, signs, score, max_steps) {
-    rival
-  } else {
-    none
-  }
-
-  polished(district, better else return found, choices, max_steps).1
-}
-
-// The score is that of signs that need no more than `max_steps`, so any that need more are worse.
-fn beats(district: District, signs: Signs, score: Score, max_steps: Int) -> Bool {
-  start = Crowd.new(district, signs, max_steps) catch _ { return false }
-  start.score() < score
+  if not district.is_small() { return found }
+  best = best_signs.beating(district, found, score, max_steps) else return found
+  polish(district, best, max_steps)
 }

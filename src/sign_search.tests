@@ -1,13 +1,10 @@
 import random
-import ./district { Passage, Place }
 import ./model
 import ./nearest_exit { nearest_exit_signs }
-import ./network { Network }
 import ./plan
 import ./quickest
-import ./samples
+import ./samples { arcade, hall_with, sized }
 import ./signs { Sign }
-import ./today { TodaysSigns }
 
 fn search(district: District) -> Signs { improve(district, nearest_exit_signs(district), 1000) }
 
@@ -29,19 +26,6 @@ fn best_steps(district: District, chosen: [Sign?]) -> Int? {
 
   if district.places[place].is_exit or not district.has_way_out()[place] { options = [none] }
   options.filter_map(option => best_steps(district, copy chosen + [option])).min()
-}
-
-// To make a district count as large, this adds passages between two more exits. They change
-// nobody's route, but they leave the annealing to find the signs alone.
-fn sized(take district: District, is_large: Bool) -> District {
-  if is_large {
-    (from, to) = (district.places.size, district.places.size + 1)
-    district.places.grow_by(2, Place { name: "street", is_exit: true })
-    district.passages.grow_by(25, Passage { ..district.passages[0], from, to, is_closed: false })
-    expect not district.is_small()
-  }
-
-  district
 }
 
 // Annealing isn't sure to find the best, so these seeds are fixed.
@@ -91,38 +75,6 @@ test "it passes over turns that would take more steps than it's allowed" (seed: 
   expect steps_with(district, improve(district, nearest, max_steps)) <= max_steps
 }
 
-fn score_of(district: District, signs: Signs) -> (Int, Int) {
-  (steps, person_steps, _) = model.cost_of(district, signs.at)
-  (steps, person_steps)
-}
-
-test "a rival's signs are never better than the result, and change it only if they would be" (
-  seed: u64,
-) {
-  set_time_limit(120s)
-  small = samples.grid(seed, 3, 3)
-  large = sized(small, true)
-  alone = search(large)
-  best = copy search(small).at + [none, none]
-  for at in [best, copy nearest_exit_signs(large).at] {
-    rival = Signs.of(large, at) else panic("these lead out")
-    found = improve(large, nearest_exit_signs(large), 1000, rival)
-    expect score_of(large, found) <= score_of(large, rival)
-    expect found == alone or score_of(large, rival) < score_of(large, alone)
-  }
-}
-
-test "a rival that takes more steps than are allowed is passed over" {
-  district =
-    sized(hall_with(10, arcade("near", 0, 1, "north") + arcade("far", 30, 1, "south")), true)
-  nearest = nearest_exit_signs(district)
-  var planned = copy district
-  for at, passage in district.passages[1..32] { planned.places[passage.from].sign = at + 1 }
-  rival = TodaysSigns.of(planned).repaired(district)
-  expect steps_with(district, rival) == 41
-  expect improve(district, nearest, 11, rival) == improve(district, nearest, 11)
-}
-
 test "a crowd is sent past narrow stairs, and an empty corner gets the shortest walk" {
   district = plan.parse("""
     area hall people=300
@@ -137,30 +89,6 @@ test "a crowd is sent past narrow stairs, and an empty corner gets the shortest 
     """)
 
   expect search(district).at == [Sign { passage: 1, to: 3 }, Sign { passage: 3, to: 0 }, none, none]
-}
-
-// The plan's lines for a wide corridor from the hall, with a junction every metre, that ends in
-// stairs.
-fn arcade(name: Str, junctions: Int, stairs_width: Int, exit: Str) -> Text {
-  var lines = "", last = "hall"
-  for at in 0..junctions {
-    next = "{name}-{at}"
-    lines.add("junction {next}\ncorridor {next} {last} {next} length=1 width=20\n")
-    last = next
-  }
-
-  "{lines}stairs {name} {last} {exit} length=1 width={stairs_width}\n"
-}
-
-fn hall_with(people: Int, arcades: Str) -> District {
-  plan.parse("""
-    step 1
-    walking stairs speed=1 density=1
-    area hall people={people}
-    exit north
-    exit south
-    {arcades}
-    """)
 }
 
 test "a crowd is sent down a long corridor to wide stairs, though all its signs pointed back" {

@@ -1,4 +1,5 @@
-// Leaves today's signs alone at the places that nobody passes, since every change costs money.
+// Changes a set of signs only at the places that nobody passes, and proves that everyone still
+// moves as before. proposal.stet says when that's done.
 import ./cheapest_signs { Offer }
 import ./district { District }
 import ./evacuation { Move }
@@ -8,26 +9,26 @@ import ./signs { Sign, Signs }
 import ./today { TodaysSigns }
 import ./walkable { can_be_walked, present }
 
-// The signs that the search `found`, with today's in their place where nobody passes. One of
-// today's can't stay if it's blocked, and those that lead to it may then make a circle, so this
-// changes as few as it takes for all the signs to lead to the street.
-pub fn keep_todays_signs(district: District, found: Signs, today: TodaysSigns) -> Signs {
+// The `chosen` signs, with today's in their place where nobody passes. One of today's can't stay if
+// it's blocked, and those that lead to it may then make a circle, so this changes as few as it
+// takes for all the signs to lead to the street.
+pub fn keep_todays_signs(district: District, chosen: Signs, today: TodaysSigns) -> Signs {
   claim result.suit(district) and result.cover(district)
-  claim move_people_alike(district, found, result)
+  claim move_people_alike(district, chosen, result)
 
-  is_passed = passed_places(district, found)
+  is_passed = passed_places(district, chosen)
   network = Network.of(district)
   var offers = List<Offer>()
-  for place, sign in found.at {
+  for place, sign in chosen.at {
     if is_passed[place] or sign is none { continue }
-    for rank, choice in choices_at(district, network, found, place) {
+    for rank, choice in choices_at(district, network, chosen, place) {
       // One more change outweighs all the ranks together.
       cost = if choice == today.at[place] { 0 } else { network.ways.size + rank }
       offers.push(Offer { place, sign: choice, cost })
     }
   }
 
-  where_passed(district, found, elsewhere: cheapest_signs.choose(found.at.size, offers))
+  where_passed(district, chosen, elsewhere: cheapest_signs.choose(chosen.at.size, offers))
 }
 
 // The `followed` signs wherever anyone passes. Those that hang `elsewhere` have to lead to one of
@@ -135,15 +136,15 @@ fn passed_places(district: District, signs: Signs) -> List<Bool> {
   is_passed
 }
 
-// The signs that could hang at a place: the one that was found, and then the others, shortest walk
+// The signs that could hang at a place: the chosen one, and then the others, shortest walk
 // first. None of them is blocked.
-fn choices_at(district: District, network: Network, found: Signs, place: Size) -> List<Sign> {
-  first = found.at[place] else panic("a place with a way out has a sign")
+fn choices_at(district: District, network: Network, chosen: Signs, place: Size) -> List<Sign> {
+  first = chosen.at[place] else panic("a place with a way out has a sign")
   others = network.real_choices(place)
     .map(id => Sign { passage: network.ways[id].passage, to: network.ways[id].to })
     .filter(sign => sign != first)
 
-  [first] + others.sorted_by(sign => steps_to_street(district, found, sign))
+  [first] + others.sorted_by(sign => steps_to_street(district, chosen, sign))
 }
 
 // How long the walk is for someone who takes this passage, and then follows the signs.
