@@ -7,7 +7,7 @@ import ./score { Score }
 import ./signed_flow { is_kept_to, is_quickest_under, is_shown_quickest, keeps_to }
 import ./signs { Sign, Signs }
 import ./stream { Stream }
-import ./walkable { can_be_walked, out_within }
+import ./walkable { out_within }
 
 pub type Crowd {
   pub readonly network: Network,
@@ -143,10 +143,7 @@ fn Crowd.moves(self) -> List<Move> {
 // The evacuation in which everyone follows these signs.
 pub fn follow(district: District, signs: Signs, max_steps: Int) -> Evacuation {
   // These hold because the answer is checked at the end.
-  claim if succeeds { can_be_walked(district, result.moves) }
-  claim if succeeds { result.counts_everyone_once(district) }
-  claim if succeeds { result.leaves_only_the_trapped(district) }
-  claim if succeeds { result.times_its_moves(district) }
+  claim if succeeds { result.is_real(district) }
   claim if succeeds { keeps_to(signs, result.moves) }
   claim if succeeds { is_quickest_under(signs, district, result) }
   claim if succeeds {

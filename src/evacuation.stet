@@ -52,6 +52,14 @@ pub spec fn Evacuation.leaves_only_the_trapped(self, district: District) -> Bool
     }
 }
 
+// The evacuation can be walked in this district, and its counts and times are those of its moves.
+pub spec fn Evacuation.is_real(self, district: District) -> Bool {
+  can_be_walked(district, @moves)
+    and @counts_everyone_once(district)
+    and @leaves_only_the_trapped(district)
+    and @times_its_moves(district)
+}
+
 // The moves have to be in order of step and then of passage, with at most one for each direction.
 // The one from the passage's first place comes first.
 pub fn audit(district: District, moves: [Move]) -> Evacuation {

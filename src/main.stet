@@ -19,7 +19,7 @@ import ./signed_flow { is_quickest_under, keeps_to }
 import ./signs { Signs }
 import ./today { Circle, TodaysSigns }
 import ./turning_back
-import ./walkable { can_be_walked, stays_out_of }
+import ./walkable { stays_out_of }
 import ./widening
 
 // Finds the least time needed to empty an underground district, and how much fixed signs give away.
@@ -39,26 +39,18 @@ type Show = report | passages | quickest | signed | today | losses | proposed
 type NotUtf8 {}
 type NoArea {}
 
-// The evacuation can be walked in this district, and its counts and times are those of its moves.
-spec fn is_real(district: District, evacuation: Evacuation) -> Bool {
-  can_be_walked(district, evacuation.moves)
-    and evacuation.counts_everyone_once(district)
-    and evacuation.leaves_only_the_trapped(district)
-    and evacuation.times_its_moves(district)
-}
-
 spec fn is_what_signs_give(signs: Signs, district: District, evacuation: Evacuation) -> Bool {
-  is_real(district, evacuation)
+  evacuation.is_real(district)
     and keeps_to(signs, evacuation.moves)
     and is_quickest_under(signs, district, evacuation)
 }
 
 // `today` is none for a plan with no sign line.
 fn full_report(district: District, today: TodaysSigns?, options: Options) -> Text {
-  claim before report.head_count(_, counted) { is_real(district, counted) }
+  claim before report.head_count(_, counted) { counted.is_real(district) }
   claim before report.times(timed, _) { timed == district }
   claim before report.times(_, rows) {
-    (every row in rows { is_real(district, row.evacuation) }) and any row in rows {
+    (every row in rows { row.evacuation.is_real(district) }) and any row in rows {
       row.title == "Quickest possible" and is_quickest(district, row.evacuation)
     }
   }
@@ -98,16 +90,16 @@ fn full_report(district: District, today: TodaysSigns?, options: Options) -> Tex
 
   // The stairs are ranked, and their savings given, against the quickest flow.
   claim before widening.rank(_, now, _) {
-    is_real(district, now.flow) and is_quickest(district, now.flow)
+    now.flow.is_real(district) and is_quickest(district, now.flow)
   }
 
   claim before report.stairs_to_widen(_, now, _, _) {
-    is_real(district, now) and is_quickest(district, now)
+    now.is_real(district) and is_quickest(district, now)
   }
 
   // The time given away is measured from the quickest flow, and is never less than nothing.
   claim before report.given_away(_, best, other) {
-    is_real(district, best) and is_quickest(district, best) and 0 < best.steps() <= other.steps()
+    best.is_real(district) and is_quickest(district, best) and 0 < best.steps() <= other.steps()
   }
 
   // The signs that are listed are the ones whose times were given.
@@ -167,7 +159,7 @@ fn full_report(district: District, today: TodaysSigns?, options: Options) -> Tex
 }
 
 fn answer(plan_bytes: [u8], options: Options) -> Text {
-  claim before listings.moves(district, evacuation) { is_real(district, evacuation) }
+  claim before listings.moves(district, evacuation) { evacuation.is_real(district) }
 
   // A listing shows the flow that was asked for.
   claim before listings.moves(district, evacuation) {

@@ -287,10 +287,7 @@ pub fn solve(district: District, max_steps: Int) -> Evacuation {
 // saves most of the work if few people need another route. If many do, starting afresh is quicker.
 pub fn solve_like(district: District, max_steps: Int, similar: read Solution?) -> Solution {
   // These hold because the answer is checked at the end, and not by a proof of the search.
-  claim if succeeds { can_be_walked(district, result.flow.moves) }
-  claim if succeeds { result.flow.counts_everyone_once(district) }
-  claim if succeeds { result.flow.leaves_only_the_trapped(district) }
-  claim if succeeds { result.flow.times_its_moves(district) }
+  claim if succeeds { result.flow.is_real(district) }
   claim if succeeds {
     out_within(district, result.flow.moves, result.flow.steps(), district.places.size)
       == result.flow.reached

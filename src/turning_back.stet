@@ -7,7 +7,6 @@ import ./nearest_exit { nearest_exit_signs }
 import ./network { Network, TooManySteps }
 import ./signs { Signs }
 import ./today { TodaysSigns }
-import ./walkable { can_be_walked }
 
 // People who all follow the same signs.
 type Group {
@@ -86,11 +85,8 @@ fn moves_under(district: District, unblocked: Signs, nearest: Signs, max_steps: 
 // The evacuation in which everyone follows today's signs until they meet a blocked one, and the
 // nearest-exit signs from then on.
 pub fn follow(district: District, today: TodaysSigns, max_steps: Int) -> Evacuation {
-  // These hold because the answer is checked at the end.
-  claim if succeeds { can_be_walked(district, result.moves) }
-  claim if succeeds { result.counts_everyone_once(district) }
-  claim if succeeds { result.leaves_only_the_trapped(district) }
-  claim if succeeds { result.times_its_moves(district) }
+  // This holds because the answer is checked at the end.
+  claim if succeeds { result.is_real(district) }
 
   moves = moves_under(district, today.unblocked(district), nearest_exit_signs(district), max_steps)
   audit(district, moves) catch e { panic("the flow under today's signs failed its audit: {e}") }
