@@ -45,8 +45,8 @@ spec fn is_what_signs_give(signs: Signs, district: District, evacuation: Evacuat
     and is_quickest_under(signs, district, evacuation)
 }
 
-// `today` is none for a plan with no sign line.
-fn full_report(district: District, today: TodaysSigns?, options: Options) -> Text {
+// `today_if_any` is none for a plan with no sign line.
+fn full_report(district: District, today_if_any: TodaysSigns?, options: Options) -> Text {
   claim before report.head_count(_, counted) { counted.is_real(district) }
   claim before report.times(timed, _) { timed == district }
   claim before report.times(_, rows) {
@@ -66,15 +66,15 @@ fn full_report(district: District, today: TodaysSigns?, options: Options) -> Tex
   // Today's signs are timed in the district as `--close` left it, and they're only ever quicker
   // than the proposed ones if someone turns back. That holds because it's checked below.
   claim before report.times(_, rows) {
-    if today is some(signs) {
+    if today_if_any is some(today) {
       rows.size == 4
         and rows[1].title == "Proposed signs"
         and rows[3].title == "Today's signs"
         and (any turning_back.follow(walked, followed, _) returned flow {
-          walked == district and followed == signs and rows[3].evacuation == flow
+          walked == district and followed == today and rows[3].evacuation == flow
         })
         and (rows[1].evacuation.steps() <= rows[3].evacuation.steps()
-          or signs.turned_back(district).sum() > 0)
+          or today.turned_back(district).sum() > 0)
     } else {
       rows.size == 3
     }
@@ -122,40 +122,46 @@ fn full_report(district: District, today: TodaysSigns?, options: Options) -> Tex
   if fastest.reached == 0 { return head_count }
 
   nearest_signs = nearest_exit_signs(district)
-  proposed_signs = propose(district, today, options.max_steps)
+  proposed_signs = propose(district, today_if_any, options.max_steps)
   nearest = crowd.follow(district, nearest_signs, options.max_steps)
   signed = crowd.follow(district, proposed_signs, options.max_steps)
-  todays_flow = if today is some(signs) {
-    some(turning_back.follow(district, signs, options.max_steps))
-  } else {
-    none
-  }
-
-  turned_back = if today is some(signs) { signs.turned_back(district) } else { List<Int>() }
   var approaches: List<Approach> = [
     Approach { title: "Quickest possible", evacuation: fastest },
     Approach { title: "Proposed signs", evacuation: signed },
     Approach { title: "Nearest-exit signs", evacuation: nearest },
   ]
-  if todays_flow is some(evacuation) {
-    if turned_back.sum() == 0 and evacuation.steps() < signed.steps() {
+  var turned_back_table: Text? = none
+  if today_if_any is some(today) {
+    todays_flow = turning_back.follow(district, today, options.max_steps)
+    turned_back = today.turned_back(district)
+    if turned_back.sum() == 0 and todays_flow.steps() < signed.steps() {
       panic("the proposed signs are slower than today's")
     }
 
-    approaches.push(Approach { title: "Today's signs", evacuation })
+    approaches.push(Approach { title: "Today's signs", evacuation: todays_flow })
+    turned_back_table = report.turned_back(district, turned_back)
   }
 
   gains = widening.rank(district, solution, options.widen)
-  var sections: List<Text> = [
+  sections: List<Text?> = [
     head_count,
     report.times(district, approaches),
     report.given_away(district, fastest, signed),
+    turned_back_table,
+    report.stairs_to_widen(district, fastest, options.widen, gains),
+    report.exits(district, approaches),
+    report.sign_list(district, proposed_signs, today_if_any),
   ]
-  if report.turned_back(district, turned_back) is some(section) { sections.push(section) }
-  sections.push(report.stairs_to_widen(district, fastest, options.widen, gains))
-  sections.push(report.exits(district, approaches))
-  if report.sign_list(district, proposed_signs, today) is some(section) { sections.push(section) }
-  sections.join("\n")
+  sections.filter_map(section => section).join("\n")
+}
+
+// The two listings that follow today's signs, even in a plan with no sign line.
+fn try_todays_signs(district: District, today: TodaysSigns, options: Options) -> Text {
+  if options.show == :losses {
+    listings.lost_stairs(district, losses.rank(district, today, options.max_steps))
+  } else {
+    listings.moves(district, turning_back.follow(district, today, options.max_steps))
+  }
 }
 
 fn answer(plan_bytes: [u8], options: Options) -> Text {
@@ -187,7 +193,9 @@ fn answer(plan_bytes: [u8], options: Options) -> Text {
   claim before TodaysSigns.of(planned) { plan.parse(_) returned planned }
 
   // Today's signs have a part in the proposal just when the plan has a sign line.
-  claim before propose(district, today, _) { (today is not none) == district.has_sign_lines() }
+  claim before propose(district, today_if_any, _) {
+    (today_if_any is not none) == district.has_sign_lines()
+  }
 
   // The search never returns slower signs than it starts from, so it has to start from these.
   claim before sign_search.improve(district, start, _) { are_nearest(start, district) }
@@ -196,26 +204,20 @@ fn answer(plan_bytes: [u8], options: Options) -> Text {
   if not planned.places.any(place => place.is_area) { fail NoArea {} }
 
   // Only sign lines can make a circle, so without any, today's signs wait until they're asked for.
-  hung = if planned.has_sign_lines() { some(TodaysSigns.of(planned)) } else { none }
+  today_if_any = if planned.has_sign_lines() { some(TodaysSigns.of(planned)) } else { none }
   district = planned.with_closed(options.close)
   match options.show {
-    :report => full_report(district, hung, options)
+    :report => full_report(district, today_if_any, options)
     :passages => listings.passages(district)
     :quickest => listings.moves(district, quickest.solve(district, options.max_steps))
     :signed => {
-      signs = propose(district, hung, options.max_steps)
+      signs = propose(district, today_if_any, options.max_steps)
       listings.moves(district, crowd.follow(district, signs, options.max_steps))
     }
-    :today => {
-      signs = hung else TodaysSigns.of(planned)
-      listings.moves(district, turning_back.follow(district, signs, options.max_steps))
-    }
-    :losses => {
-      signs = hung else TodaysSigns.of(planned)
-      listings.lost_stairs(district, losses.rank(district, signs, options.max_steps))
-    }
+    :today | :losses =>
+      try_todays_signs(district, today_if_any else TodaysSigns.of(planned), options)
     :proposed => {
-      signs = propose(district, hung, options.max_steps)
+      signs = propose(district, today_if_any, options.max_steps)
 
       // If nobody gets out, the report lists no signs.
       if crowd.follow(district, signs, options.max_steps).reached == 0 { return "" }

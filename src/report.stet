@@ -7,7 +7,7 @@ import ./today { TodaysSigns }
 import ./widening { Gain }
 
 // One way of emptying the district, under the name that the report gives it.
-pub data Approach { title: Str, evacuation: read Evacuation }
+pub data Approach { title: Str, evacuation: Evacuation }
 
 // Minutes and seconds, as in 7:05.
 fn clock(district: District, steps: Int) -> Text {
@@ -160,9 +160,9 @@ pub fn exits(district: District, approaches: [Approach]) -> Text {
 }
 
 // It's none if no place needs a sign.
-pub fn sign_list(district: District, signs: Signs, today: TodaysSigns?) -> Text? {
+pub fn sign_list(district: District, signs: Signs, today_if_any: TodaysSigns?) -> Text? {
   var rows: List<List<Text>> = [["PROPOSED SIGN AT", "Take", "To", "For exit"]]
-  if today is not none { rows[0].push("Today") }
+  if today_if_any is not none { rows[0].push("Today") }
   for (at, sign) in signs.needed(district) {
     var row: List<Text> = [
       district.places[at].name,
@@ -170,8 +170,8 @@ pub fn sign_list(district: District, signs: Signs, today: TodaysSigns?) -> Text?
       district.places[sign.to].name,
       district.places[signs.destination(at)].name,
     ]
-    if today is some(hung) {
-      now = hung.at[at] else panic("a place with a way out has a sign today")
+    if today_if_any is some(today) {
+      now = today.at[at] else panic("a place with a way out has a sign today")
       row.push(if now == sign { "same" } else { district.passages[now.passage].name })
     }
 
