@@ -15,7 +15,7 @@ test "the crowd moves as quickly as any flow that keeps to the signed passages" 
   }
 
   evacuation = follow(district, signs, 1000)
-  expect evacuation.arrivals == quickest.solve(signed_only, 1000).arrivals
+  expect evacuation.arrivals == quickest.solve(signed_only, 1000).flow.arrivals
   expect evacuation.moves.all(
     move => signs.at[move.from] == Sign { passage: move.passage, to: move.to }
   )
@@ -93,7 +93,7 @@ fn random_signs(district: District, seed: u64) -> Signs {
 test "the crowd is shown to be as quick as any signs allow" (seed: u64) {
   district = samples.tangle(seed, 14)
   expect follow(district, random_signs(district, seed), 1000).reached
-    == quickest.solve(district, 1000).reached
+    == quickest.solve(district, 1000).flow.reached
 }
 
 test "a crowd's score is that of its audited moves" (seed: u64) {

@@ -21,7 +21,7 @@ test "a cut counts those who begin beyond it and those who can cross it" {
 
 test "no cut is below what a real schedule does" (seed: u64) {
   district = samples.tangle(seed, 5)
-  evacuation = quickest.solve(district, 1000)
+  evacuation = quickest.solve(district, 1000).flow
   var rng = random.new(seed)
   for deadline in 0..=evacuation.steps() {
     var cut = Cut { deadline, beyond_until: [] }

@@ -25,7 +25,7 @@ pub fn rank(district: District, today: TodaysSigns, max_steps: Int) -> List<Loss
   // Most people can keep the routes that they have now, which pays if there are several flights.
   // It's only a start, so taking too many steps is no reason to refuse.
   now = if flights.size > 1 {
-    some(quickest.solve_like(district, max_steps, none)) catch _ { none }
+    some(quickest.solve(district, max_steps)) catch _ { none }
   } else {
     none
   }
@@ -47,7 +47,7 @@ fn loss_of(
       and any District.with_closed(base, names) returned closed {
         base == district
           and names == [district.passages[stairs].name]
-          and (any quickest.solve_like(solved, _, _) returned solution {
+          and (any solve_from(_, solved, _) returned solution {
             solved == closed
               and result.cut_off == solution.flow.cut_off
               and result.quickest_steps == solution.flow.steps()
@@ -63,7 +63,7 @@ fn loss_of(
     panic("the name is that of a passage")
   }
 
-  fastest = quickest.solve_like(without, max_steps, now).flow
+  fastest = solve_from(now, without, max_steps).flow
   Loss {
     stairs,
     cut_off: fastest.cut_off,
@@ -71,4 +71,14 @@ fn loss_of(
     quickest_steps: fastest.steps(),
     today_steps: turning_back.follow(without, today, max_steps).steps(),
   }
+}
+
+fn solve_from(now: read Solution?, district: District, max_steps: Int) -> Solution {
+  claim if succeeds {
+    quickest.solve(district, _) returned result
+      or quickest.solve_like(district, _, _) returned result
+  }
+
+  known = now else return quickest.solve(district, max_steps)
+  quickest.solve_like(district, max_steps, known)
 }

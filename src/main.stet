@@ -116,7 +116,7 @@ fn full_report(district: District, today_if_any: TodaysSigns?, options: Options)
       }
   }
 
-  solution = quickest.solve_like(district, options.max_steps, none)
+  solution = quickest.solve(district, options.max_steps)
   fastest = solution.flow
   head_count = report.head_count(district, fastest)
   if fastest.reached == 0 { return head_count }
@@ -209,7 +209,7 @@ fn answer(plan_bytes: [u8], options: Options) -> Text {
   match options.show {
     :report => full_report(district, today_if_any, options)
     :passages => listings.passages(district)
-    :quickest => listings.moves(district, quickest.solve(district, options.max_steps))
+    :quickest => listings.moves(district, quickest.solve(district, options.max_steps).flow)
     :signed => {
       signs = propose(district, today_if_any, options.max_steps)
       listings.moves(district, crowd.follow(district, signs, options.max_steps))

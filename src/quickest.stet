@@ -17,47 +17,69 @@ import ./walkable { can_be_walked, out_within }
 // A quickest flow, and how many visits it took to find.
 pub type Solution { pub readonly flow: Evacuation, work: Int }
 
-pub fn solve(district: District, max_steps: Int) -> Evacuation {
-  solve_like(district, max_steps, none).flow
+// The flow can really be walked, and nothing beats it at any step.
+spec fn is_solved_by(district: District, flow: Evacuation) -> Bool {
+  flow.is_real(district)
+    and out_within(district, flow.moves, flow.steps(), district.places.size) == flow.reached
+    and is_quickest(district, flow)
+    and is_never_done_sooner(district, flow)
 }
 
-// `similar` is for a district with the same places and passages, and changes no time or count. It
-// saves most of the work if few people need another route. If many do, starting afresh is quicker.
-pub fn solve_like(district: District, max_steps: Int, similar: read Solution?) -> Solution {
-  // These hold because the answer is checked at the end, and not by a proof of the search.
-  claim if succeeds { result.flow.is_real(district) }
-  claim if succeeds {
-    out_within(district, result.flow.moves, result.flow.steps(), district.places.size)
-      == result.flow.reached
-  }
-
-  claim if succeeds { is_quickest(district, result.flow) }
-
-  // So nothing that can be walked gets as many out a step sooner.
-  claim every moves: [Move] {
-    if succeeds and result.flow.steps() > 0 and can_be_walked(district, moves) {
-      out_within(district, moves, result.flow.steps() - 1, district.places.size)
-        < result.flow.reached
+// Nothing that can be walked gets as many out a step sooner.
+spec fn is_never_done_sooner(district: District, flow: Evacuation) -> Bool {
+  every moves: [Move] {
+    if flow.steps() > 0 and can_be_walked(district, moves) {
+      out_within(district, moves, flow.steps() - 1, district.places.size) < flow.reached
     }
   }
+}
 
-  var schedule = Schedule.new(district), search = PathSearch.new(district.places.size)
-  var underground = 0
+pub fn solve(district: District, max_steps: Int) -> Solution {
+  claim if succeeds { is_solved_by(district, result.flow) }
+
+  complete(district, Schedule.new(district), max_steps, max_work: none)
+    else panic("it only gives up at a limit on its work")
+}
+
+// Gives the same times and counts as `solve`, and saves most of the work if few people need another
+// route. `similar` is for a district with the same places and passages.
+pub fn solve_like(district: District, max_steps: Int, similar: Solution) -> Solution {
+  claim if succeeds { is_solved_by(district, result.flow) }
+
+  var schedule = Schedule.new(district)
+  schedule.adopt(similar.flow.moves)
+  complete(district, schedule, max_steps, similar.work_to_risk()) else solve(district, max_steps)
+}
+
+// How many visits to spend on adapting this flow before starting afresh. If many people need
+// another route, adapting is the slower of the two, and only trying it tells. Starting afresh takes
+// about as much work as this flow did, so a try that's given up makes it only an eighth slower.
+fn Solution.work_to_risk(self) -> Int {
+  // Each step also reads through the later steps' adopted moves, some 64 in the time of one visit.
+  reading = @flow.steps().pow(2) / 64
+  @work / 8 - reading
+}
+
+// Adds steps to the schedule until everyone is out who can be. It's none if that takes more than
+// `max_work` visits.
+fn complete(
+  district: District,
+  take schedule: Schedule,
+  max_steps: Int,
+  max_work: Int?,
+) -> Solution? {
+  // This holds because the answer is checked at the end, and not by a proof of the search.
+  claim if succeeds and result is some(solution) { is_solved_by(district, solution.flow) }
+
+  var search = PathSearch.new(district.places.size), underground = 0
   for at, has_way_out in district.has_way_out() {
     if has_way_out { underground += district.places[at].people }
   }
 
-  // Each step reads through the later steps' adopted moves, some 64 in the time of one visit.
-  allowed_work = similar.map(known => known.work / 8 - known.flow.steps().pow(2) / 64)
-  if similar is some(known) { schedule.adopt(known.flow.moves) }
-
   // After each step, the places and steps that are spent form a minimum cut.
   var ceilings = Ceilings.new(district)
   while underground > 0 {
-    if allowed_work is some(most) and search.work > most {
-      return solve_like(district, max_steps, none)
-    }
-
+    if max_work is some(most) and search.work > most { return none }
     if schedule.steps >= max_steps { fail TooManySteps.for_any_flow }
     ceilings.add(Cut { deadline: schedule.steps, beyond_until: copy search.spent_until })
     schedule.add_step()

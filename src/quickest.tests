@@ -34,7 +34,7 @@ fn most_people_out(district: District, steps: Int) -> Int {
 
 test "at every step, as many are out as in the textbook model" (seed: u64) {
   district = samples.tangle(seed, 8)
-  evacuation = solve(district, 1000)
+  evacuation = solve(district, 1000).flow
   for steps in 0..=evacuation.steps() {
     expect evacuation.arrivals[..steps].sum() == most_people_out(district, steps)
   }
@@ -49,7 +49,8 @@ test "finds the quickest flow when walks and queues are long" (seed: u64) {
   district.places = district.places.map(place => Place { ..place, people: place.people * 10 })
   district.passages =
     district.passages.map(passage => Passage { ..passage, length: passage.length * 30 })
-  expect solve(district, 10_000).reached == 10 * solve(samples.tangle(seed, 8), 1000).reached
+  expect solve(district, 10_000).flow.reached
+    == 10 * solve(samples.tangle(seed, 8), 1000).flow.reached
 }
 
 test "starting from a similar district's flow changes no time and no count" (seed: u64) {
@@ -57,7 +58,7 @@ test "starting from a similar district's flow changes no time and no count" (see
   district = each(samples.tangle(seed, 12), samples.grid(seed, 3, 3))
 
   // The work decides whether it gives up at once, partway or never.
-  similar = Solution { flow: solve(district, 1000), work: each(0, 300, 1_000_000_000) }
+  similar = Solution { flow: solve(district, 1000).flow, work: each(0, 300, 1_000_000_000) }
   for at, passage in district.passages {
     for changed in [
       Passage { ..passage, is_closed: not passage.is_closed },
@@ -66,7 +67,7 @@ test "starting from a similar district's flow changes no time and no count" (see
     ] {
       var other = copy district
       other.passages[at] = changed
-      afresh = solve(other, 1000)
+      afresh = solve(other, 1000).flow
       adapted = solve_like(other, afresh.steps(), similar).flow
       expect adapted.arrivals == afresh.arrivals and adapted.final_counts == afresh.final_counts
     }
@@ -75,7 +76,7 @@ test "starting from a similar district's flow changes no time and no count" (see
 
 test "nobody meets anyone head on" (seed: u64) {
   district = samples.tangle(seed, 14)
-  moves = solve(district, 1000).moves
+  moves = solve(district, 1000).flow.moves
   for a in moves {
     expect not moves.any(b => {
       a.passage == b.passage and a.from == b.to and a.step <= b.step <= a.arrival_step(district)
@@ -97,11 +98,11 @@ test "a crowd splits between quick stairs and wide ones" {
     """)
 
   // After n steps, n - 1 have come up the quick stairs, and 2 × (n - 4) up the slow ones.
-  expect solve(district, 10).arrivals == [0, 1, 1, 1, 3, 3, 3, 3, 3, 2]
+  expect solve(district, 10).flow.arrivals == [0, 1, 1, 1, 3, 3, 3, 3, 3, 2]
   expect solve(district, 9) fails :for_any_flow
 }
 
 test "it takes no time if nobody can leave" {
-  evacuation = solve(plan.parse(each("", "exit a", "area a people=3\nexit b")), 0)
+  evacuation = solve(plan.parse(each("", "exit a", "area a people=3\nexit b")), 0).flow
   expect evacuation.steps() == 0 and evacuation.reached == 0
 }

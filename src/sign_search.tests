@@ -50,7 +50,7 @@ test "in a small district no signs clear it sooner or, in a tie, take less time 
 test "its signs are between the quickest flow and the nearest-exit signs" (seed: u64) {
   district = sized(samples.tangle(seed, 12), each(false, true))
   steps = steps_with(district, search(district))
-  expect quickest.solve(district, 1000).steps() <= steps
+  expect quickest.solve(district, 1000).flow.steps() <= steps
   expect steps <= steps_with(district, nearest_exit_signs(district))
 }
 

@@ -3,12 +3,12 @@ import ./samples
 
 test "names just the stairs that help when every one is tried, best first" (seed: u64) {
   district = samples.tangle(seed, 8)
-  now = quickest.solve(district, 1000)
+  now = quickest.solve(district, 1000).flow
   var expected = List<Gain>()
   for stairs, passage in district.passages {
     var passages = copy district.passages
     passages[stairs].width += 2
-    after = quickest.solve(District { ..district, passages }, 1000)
+    after = quickest.solve(District { ..district, passages }, 1000).flow
     if passage.kind == :stairs and after.arrivals != now.arrivals {
       expected.push(Gain {
         stairs,
@@ -18,7 +18,7 @@ test "names just the stairs that help when every one is tried, best first" (seed
     }
   }
 
-  gains = rank(district, quickest.solve_like(district, 1000, none), 2)
+  gains = rank(district, quickest.solve(district, 1000), 2)
   expect gains.sorted_by(gain => gain.stairs) == expected
   for at in 1..gains.size {
     expect (gains[at - 1].steps, gains[at - 1].person_steps)
@@ -41,6 +41,6 @@ test "the stairs that finish last come before busier ones, and those behind a na
     stairs landing landing street length=1 width=1
     """)
 
-  gains = rank(district, quickest.solve_like(district, 100, none), 1)
+  gains = rank(district, quickest.solve(district, 100), 1)
   expect gains.map(gain => (gain.stairs, gain.steps)) == [(1, 10), (0, 0)]
 }
