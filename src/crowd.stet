@@ -55,7 +55,7 @@ fn Crowd.set_flow(edit self, place: Size, take flow: Stream) -> Replaced {
   Replaced { place, flow: replace(edit @flows[place], flow), next, coming }
 }
 
-// What it takes to turn a sign back: its old way, and all that was replaced since, in order.
+// What it takes to undo a sign's turn: its old way, and all that was replaced since, in order.
 pub type Undo { place: Size, way: Size?, replaced: List<Replaced> = [] }
 
 // Points a place's sign along this way, which mustn't lead back to it. If emptying the district
@@ -75,14 +75,14 @@ pub fn Crowd.turn_sign(edit self, id: Size) -> Undo? {
     @update_from(old_next, meeting, edit undo)
     @update_from(new_next, none, edit undo)
   } catch _ {
-    @turn_back(undo)
+    @undo_turn(undo)
     return none
   }
 
   undo
 }
 
-pub fn Crowd.turn_back(edit self, take undo: Undo) {
+pub fn Crowd.undo_turn(edit self, take undo: Undo) {
   @signed_ways[undo.place] = undo.way
   while undo.replaced.pop() is some(Replaced { place, flow, next, coming }) {
     @flows[place] = flow

@@ -54,7 +54,7 @@ test "no walk to the street is shorter than the nearest-exit signs show" (seed: 
     .all(way => steps_left[way.from] <= way.travel_steps + steps_left[way.to])
 }
 
-test "turning a sign and back gives the same flows as starting afresh" (seed: u64) {
+test "turning a sign, or undoing that, gives the same flows as starting afresh" (seed: u64) {
   district = samples.tangle(seed, 10)
   signs = nearest_exit_signs(district)
   max_steps = follow(district, signs, 1000).steps() + 5  // Some turns are too slow for this.
@@ -67,7 +67,7 @@ test "turning a sign and back gives the same flows as starting afresh" (seed: u6
     var crowd = copy before
     if crowd.turn_sign(id) is some(undo) {
       expect crowd == Crowd.new(district, turned_signs, max_steps)
-      crowd.turn_back(undo)
+      crowd.undo_turn(undo)
     } else {
       expect Crowd.new(district, turned_signs, max_steps) fails :for_these_signs
     }

@@ -103,7 +103,7 @@ fn Search.try_turns(edit self, detour: [Size], should_keep: fn(Search) -> Bool) 
     if should_keep(self) { return true }
   }
 
-  while undos.pop() is some(undo) { @crowd.turn_back(undo) }
+  while undos.pop() is some(undo) { @crowd.undo_turn(undo) }
   for at, exit in exits { @exits[exit] = before[at] }
   false
 }

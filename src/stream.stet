@@ -1,5 +1,13 @@
 // How many people pass a point in each step, as runs of equal steps. A queue is one run however
 // long it lasts, so the work doesn't grow with the size of a crowd or the length of its walk.
+//
+// Three types keep a count for each step, since each is quick at another job:
+// - A Stream ends with its last person, and is worked on whole: joined, parted or sent along a way.
+//   It suits a crowd under signs, where turning one sign changes every step.
+// - A Timeline goes on for ever, and is changed in place, a stretch of steps at a time. It suits
+//   those who wait at a place in the quickest flow, where one path changes a long wait.
+// - Traffic has an entry for every step, and is changed one step at a time. It suits those who set
+//   out along a way in the quickest flow, where the search asks which step still has room.
 import ./network { Way }
 
 // This many pass in each step, from the end of the run before.

@@ -1,5 +1,5 @@
 // A count for every step, kept as the steps at which it changes. A crowd that stays put for an hour
-// is then as quick to look through as one step.
+// is then as quick to look through as one step. stream.stet compares it with Stream and Traffic.
 
 // The count is this from the step on, until the next entry's.
 type Entry { step: Int, count: Int }

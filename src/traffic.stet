@@ -1,5 +1,6 @@
 // How many set out along one way in each step. The search for the quickest flow spends much of its
 // time asking for a step with room or with someone in it, so each step has a bit for both.
+// stream.stet compares it with Stream and Timeline.
 
 // One bit for each of 64 steps, with the earliest lowest.
 type Marks { is_used: u64 = 0, is_full: u64 = 0 }

@@ -18,24 +18,24 @@ type Group {
 }
 
 // How many enter each way in one step, and each passage from both ends together.
-type Traffic { by_way: List<Int>, by_passage: List<Int> }
+type Entering { by_way: List<Int>, by_passage: List<Int> }
 
 fn Group.arrive(edit self, step: Int) {
   arrivals = @walking.swap_remove(step) else return
   for (place, people) in arrivals { @waiting[place] += people }
 }
 
-// Everyone sets out for whom the traffic so far leaves room.
-fn Group.set_out(edit self, network: Network, step: Int, edit traffic: Traffic) {
+// Everyone sets out for whom those already entering leave room.
+fn Group.set_out(edit self, network: Network, step: Int, edit entering: Entering) {
   for place in 0..@waiting.size {
     if @waiting[place] == 0 { continue }
     id = @signed_ways[place] else continue
     way = network.ways[id]
-    people = min(@waiting[place], way.capacity - traffic.by_passage[way.passage])
+    people = min(@waiting[place], way.capacity - entering.by_passage[way.passage])
     @waiting[place] -= people
     @walking.get_or_insert(step + way.travel_steps, []).push((way.to, people))
-    traffic.by_way[id] += people
-    traffic.by_passage[way.passage] += people
+    entering.by_way[id] += people
+    entering.by_passage[way.passage] += people
   }
 }
 
@@ -64,14 +64,14 @@ fn moves_under(district: District, unblocked: Signs, nearest: Signs, max_steps: 
       turned.waiting[place] += replace(edit following.waiting[place], 0)
     }
 
-    var traffic = Traffic {
+    var entering = Entering {
       by_way: List.filled(network.ways.size, 0),
       by_passage: List.filled(district.passages.size, 0),
     }
 
-    turned.set_out(network, step, edit traffic)
-    following.set_out(network, step, edit traffic)
-    for id, people in traffic.by_way {
+    turned.set_out(network, step, edit entering)
+    following.set_out(network, step, edit entering)
+    for id, people in entering.by_way {
       if people > 0 { moves.push(network.ways[id].move(step, people)) }
     }
 
