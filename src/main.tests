@@ -448,12 +448,15 @@ test "of two equally short walks, the nearest-exit sign takes the plan's first p
 
 test "says so when widening doesn't help" with scenarios {
   with_tool(() => {
-    expect run_command("small --widen 0.01").stdout
-      .contains("\n\nCan't judge N1, S1: in steps of 5 s, rounding hides 0.01 m more. Use a")
     expect run_command(
       "- --widen 0.25",
       input: small_plan.replace("=180", "=0").replace("=6", "=1"),
     ).stdout.contains("\nNo one flight of stairs would save anyone time by being 0.25 m wider.\n")
+  })
+}
+
+test "says so when no one flight gets the last person out sooner" with scenarios {
+  with_tool(() => {
     write_file(
       "twins",
       """
@@ -466,6 +469,11 @@ test "says so when widening doesn't help" with scenarios {
     )
     expect run_command("twins").stdout
       .contains("\nNone of these alone gets the last person out sooner.\n")
+  })
+}
+
+test "refuses to widen by nothing, or beyond the greatest width" with scenarios {
+  with_tool(() => {
     expect run_command("small --widen 0").exit_code == 2
     expect run_command("small --widen 10000")
       == refusal(2, "--widen would make 'N1' over 10000 m wide")
@@ -638,8 +646,6 @@ fn rows_under(report: Str, heading: Str) -> List<List<Text>> {
   table_text.cut_text("\n\n").0.lines()[1..].map(line => line.words().map(word => copy word))
 }
 
-fn clock(seconds: Int) -> Text { "{seconds / 60}:{(seconds % 60).zero_pad(2)}" }
-
 // The passage to take from each place: the one that the report lists, or else the only one there
 // is.
 fn printed_signs(district: District, report: Str) -> Map<Size, Passage> {
@@ -681,13 +687,12 @@ test "people who follow the printed signs one by one give the printed numbers" (
   step: SampleStep,
   to_close: u8,
 ) with scenarios {
-  var district = District { ..samples.tangle(seed, 9), step }
-  input = model.plan_text(district)
-  closed = Int(to_close) % district.passages.size
-  district.passages[closed].is_closed = true
-
+  planned = District { ..samples.tangle(seed, 9), step }
+  input = model.plan_text(planned)
+  closed = samples.passage_name(planned, to_close)
+  district = planned.with_closed([closed])
   with_tool(() => {
-    command = "- --close {district.passages[closed].name}"
+    command = "- --close {closed}"
     run = run_command(command, input: input)
     expect run.exit_code == 0
     report = run.stdout
@@ -715,9 +720,7 @@ test "people who follow the printed signs one by one give the printed numbers" (
     if arrivals.is_empty() { return }
 
     times = rows_under(report, "MINUTES TO THE STREET")
-    expect times[1][2..] == [50, 90, 100].map(
-      percent => clock(arrivals[(arrivals.size * percent).ceil_div(100) - 1].seconds)
-    )
+    expect times[1][2..] == model.row_of_times(arrivals)
     for row in rows_under(report, "PEOPLE AT EACH EXIT") {
       expect row[2] == "{arrivals.count(arrival => district.places[arrival.exit].name == row[0])}"
     }
@@ -955,7 +958,7 @@ test "people who follow today's signs one by one give the printed numbers" (
   to_close: u8,
 ) with scenarios {
   planned = samples.with_sign_lines(District { ..samples.tangle(seed, 9), step }, seed)
-  closed = planned.passages[Int(to_close) % planned.passages.size].name
+  closed = samples.passage_name(planned, to_close)
   district = planned.with_closed([closed])
   model.TodaysOutcome { arrivals, turned_back, .. } = model.walk_out_today(planned, district)
   with_tool(() => {
@@ -967,9 +970,7 @@ test "people who follow today's signs one by one give the printed numbers" (
       return
     }
 
-    expect rows_under(report, "MINUTES TO THE STREET")[3][2..] == [50, 90, 100].map(
-      percent => clock(arrivals[(arrivals.size * percent).ceil_div(100) - 1].seconds)
-    )
+    expect rows_under(report, "MINUTES TO THE STREET")[3][2..] == model.row_of_times(arrivals)
     for row in rows_under(report, "PEOPLE AT EACH EXIT") {
       expect row[4] == "{arrivals.count(arrival => district.places[arrival.exit].name == row[0])}"
     }
@@ -988,7 +989,7 @@ test "people who follow today's signs one by one give the printed numbers" (
   })
 }
 
-// The search alone misses these signs, which are the best there are. Nobody passes the last two.
+// The search alone misses these signs, which are the best there are.
 const two_crowds_signs = """
   sign b1 b1-b2
   sign b2 b2-b3
@@ -1001,20 +1002,20 @@ const two_crowds_signs = """
   sign a3 a2-a3
   sign a2 a1-a2
   sign a1 X2
-  sign porch porch-stairs
-  sign c1 porch-door
+
   """
 
 test "in a large district, today's signs are proposed if they beat the search" with scenarios {
-  var large = """
+  large = """
     {two_crowds_plan}
     junction porch
     corridor porch-door c1 porch length=5 width=1
     stairs porch-stairs porch X3 length=900 width=1
+    {street_lines(10, "X1 X2")}
     """
-  for at in 0..10 { large.add("\ncorridor street-{at} X1 X2 length=5 width=1") }
 
-  input = "{large}\n{two_crowds_signs}"
+  // Nobody passes the porch or c1.
+  input = "{large}{two_crowds_signs}sign porch porch-stairs\nsign c1 porch-door\n"
   closing = each("", " --close porch-stairs")
   with_tool(() => {
     unaided = rows_under(run_command("-{closing}", input: large).stdout, "MINUTES")
@@ -1050,7 +1051,7 @@ test "the report's signs, hung in place of the plan's, move everyone as they wer
 ) with scenarios {
   bare = samples.tangle(seed, 9)
   input = model.plan_text(samples.with_sign_lines(bare, seed))
-  command = "- --close {bare.passages[Int(to_close) % bare.passages.size].name}"
+  command = "- --close {samples.passage_name(bare, to_close)}"
   with_tool(() => {
     lines = run_command("{command} --show proposed", input: input).stdout
     listed = rows_under(run_command(command, input: input).stdout, "PROPOSED SIGN AT")
@@ -1135,7 +1136,7 @@ test "each lost flight's row agrees with runs that close it, and the worst come 
   set_time_limit(120s)
   planned = samples.with_sign_lines(District { ..samples.tangle(seed, 8), step }, seed)
   input = model.plan_text(planned)
-  closed = planned.passages[Int(to_close) % planned.passages.size].name
+  closed = samples.passage_name(planned, to_close)
   with_tool(() => {
     var rows = List<(Int, Int, Int, Text)>()
     for at, passage in planned.passages {
@@ -1425,9 +1426,12 @@ test "leaving signs changes no time, count or passed sign, and no other signs ne
   planned = samples.with_sign_lines(bare, seed)
 
   // A grid loses a flight of stairs, which come last, so that many signs lead to a blocked one.
-  closed = bare.passages[
-    if is_grid { bare.passages.size - 1 } else { Int(to_close) % bare.passages.size }
-  ].name
+  closed = if is_grid {
+    bare.passages[bare.passages.size - 1].name
+  } else {
+    samples.passage_name(bare, to_close)
+  }
+
   district = planned.with_closed([closed])
   with_tool(() => {
     command = "- --close {closed}"
@@ -1475,8 +1479,7 @@ fn street_lines(count: Int, ends: Str) -> Text {
 
 // The two crowds in a large district, under their best signs, and one person in a kiosk.
 fn kiosk_plan(doors: Str) -> Text {
-  signs = two_crowds_signs.cut_text("sign porch").0
-  "{two_crowds_plan}\n{signs}{street_lines(10, "X1 X2")}area kiosk people=1\n{doors}\n"
+  "{two_crowds_plan}\n{two_crowds_signs}{street_lines(10, "X1 X2")}area kiosk people=1\n{doors}\n"
 }
 
 const signs_with_kiosk_turned = """
@@ -1561,7 +1564,7 @@ test "whoever turns back, the proposed signs are never slower than the repaired 
   bare = if is_grid { samples.grid(seed, 2, 3) } else { samples.tangle(seed, 9) }
   sample = samples.with_sign_lines(District { ..bare, step: 5 }, seed)
   input = kiosk_plan("corridor k1 kiosk a1 length=3 width=1") + model.plan_text(sample)
-  closed = sample.passages[Int(to_close) % sample.passages.size].name
+  closed = samples.passage_name(sample, to_close)
   with_tool(() => {
     (proposed, repaired) = proposed_and_repaired_moves(input, closed)
     district = plan.parse(input)
@@ -1672,7 +1675,7 @@ test "where anyone passes, the proposal differs from the repaired signs only if 
   twins = bare.passages.map(passage => Passage { ..passage, name: "twin-{passage.name}" })
   doubled = District { ..bare, passages: bare.passages + twins }
   streets = "exit X\nexit Y\n{street_lines(if is_large { 25 } else { 0 }, "X Y")}"
-  closed = doubled.passages[Int(to_close) % doubled.passages.size].name
+  closed = samples.passage_name(doubled, to_close)
   with_tool(() => {
     best = run_command("- --show proposed", input: model.plan_text(bare)).stdout
     if best.is_empty() { return }
@@ -1708,6 +1711,13 @@ test "widening that's rounded away isn't called useless" with scenarios {
     expect run_command("-", input: input) == CommandResult { stdout }
     longer = run_command("-", input: input.replace("step 1", "step 5")).stdout
     expect rows_under(longer, "STAIRS TO WIDEN")[0][..5] == ["up", "1.2", "m", "6:00", "4:25"]
+  })
+}
+
+test "if no flight can be judged, the line on rounding stands alone" with scenarios {
+  with_tool(() => {
+    expect run_command("small --widen 0.01").stdout
+      .contains("\n\nCan't judge N1, S1: in steps of 5 s, rounding hides 0.01 m more. Use a")
   })
 }
 
@@ -1817,7 +1827,7 @@ test "just the open flights whose widening is rounded away are named, and none i
   var rng = random.new(seed), district = District { ..samples.tangle(seed, 7), step }
   tenths = district.passages.map(_ => rng.between(10, 40))
   for at, width in tenths { district.passages[at].width = Thousandths.units(100 * width) }
-  closed = district.passages[Int(to_close) % district.passages.size].name
+  closed = samples.passage_name(district, to_close)
 
   var names = List<Text>()
   for at, passage in district.passages {

@@ -84,6 +84,14 @@ pub fn shortest_walk(district: District, passed: [Size]) -> Walk? {
 // Where one person comes up, and the second at which that step ends.
 pub data Arrival { exit: Size, seconds: Int }
 
+// The times for half, 90% and all, as the report prints them. The arrivals are in order.
+pub fn row_of_times(arrivals: [Arrival]) -> List<Text> {
+  [50, 90, 100].map(percent => {
+    seconds = arrivals[(arrivals.size * percent).ceil_div(100) - 1].seconds
+    "{seconds / 60}:{(seconds % 60).zero_pad(2)}"
+  })
+}
+
 // `moves` has the lines of `--show signed`, in any order.
 pub data Outcome { arrivals: List<Arrival>, moves: List<Text> }
 

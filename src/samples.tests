@@ -88,6 +88,11 @@ pub fn with_sign_lines(take district: District, seed: u64) -> District {
   district
 }
 
+// The name of the passage that a generated number stands for.
+pub fn passage_name(district: District, drawn: u8) -> Text {
+  district.passages[Int(drawn) % district.passages.size].name
+}
+
 // Only the first area that has people keeps them, so that nobody passes most places.
 pub fn nearly_empty(take district: District) -> District {
   first = district.places.find_where(place => place.people > 0) else return district
