@@ -3,27 +3,20 @@ import random
 import server/scenarios { CommandResult, run_command, start_command, write_file }
 import ./district { Passage, Thousandths }
 import ./model
-import ./plans { hall_and_cellar_plan }
-import ./samples
-
-// The hall's crowd can use both stairs at once, unless a sign sends everyone the same way.
-const small_plan = """
-  area hall people=180
-  area kiosk people=6
-  area store people=4
-  exit north
-  exit south
-  corridor kiosk-door kiosk hall length=5 width=1 one-way
-  corridor store-door store hall length=5 width=1 closed
-  stairs N1 hall north length=9 width=1.2
-  stairs S1 hall south length=18 width=2
-  """
+import ./plans {
+  gates_and_cafe_plan, hall_and_cellar_plan, platform_plan, small_plan, station_plan, station_signs,
+  street_lines, two_crowds_plan,
+}
+import ./printed {
+  changes, last_arrival, number, printed_signs, proposed_and_repaired_moves, rows_under, times_of,
+}
+import ./samples { SampleStep }
 
 pub fn with_tool(scene: fn()) {
   scenarios.run(main, autostart: false, files: [("small", small_plan)], scene)
 }
 
-fn refusal(exit_code: u8, message: Str) -> CommandResult {
+pub fn refusal(exit_code: u8, message: Str) -> CommandResult {
   CommandResult { exit_code, stderr: "upstreet: {message}\n" }
 }
 
@@ -112,44 +105,6 @@ test "even one person, one step or one second is reported" with scenarios {
       == [["F", "1", "m", "0:06", "0:01", "0.2", "s"], ["N", "1", "m", "0:07", "0:00", "0.2", "s"]]
   })
 }
-
-const two_crowds_plan = """
-  junction a1
-  junction a2
-  junction a3
-  junction a4
-  area b1 people=2000
-  junction b2
-  junction b3
-  junction b4
-  junction c1
-  area c2 people=1200
-  junction c3
-  junction c4
-  corridor a1-b1 a1 b1 length=15 width=4
-  corridor a1-a2 a1 a2 length=25 width=2
-  corridor a2-b2 a2 b2 length=15 width=4
-  corridor a2-a3 a2 a3 length=40 width=3
-  corridor a3-b3 a3 b3 length=40 width=3
-  corridor a3-a4 a3 a4 length=30 width=2
-  corridor a4-b4 a4 b4 length=25 width=6
-  corridor b1-c1 b1 c1 length=50 width=3
-  corridor b1-b2 b1 b2 length=40 width=6
-  corridor b2-c2 b2 c2 length=35 width=3
-  corridor b2-b3 b2 b3 length=30 width=3
-  corridor b3-c3 b3 c3 length=15 width=2
-  corridor b3-b4 b3 b4 length=30 width=2
-  corridor b4-c4 b4 c4 length=25 width=6
-  corridor c1-c2 c1 c2 length=25 width=3
-  corridor c2-c3 c2 c3 length=25 width=4
-  corridor c3-c4 c3 c4 length=40 width=6
-  exit X1
-  stairs X1 b3 X1 length=18 width=3
-  exit X2
-  stairs X2 a1 X2 length=18 width=2
-  exit X3
-  stairs X3 b1 X3 length=18 width=2
-  """
 
 test "the best signs for two crowds leave one flight of stairs unused" with scenarios {
   stdout = """
@@ -640,48 +595,6 @@ test "ends quietly if nobody is reading any more" with scenarios {
   })
 }
 
-// The words in each row of the report's table that has this heading.
-fn rows_under(report: Str, heading: Str) -> List<List<Text>> {
-  table_text = report.cut_text(heading).1 else return []
-  table_text.cut_text("\n\n").0.lines()[1..].map(line => line.words().map(word => copy word))
-}
-
-// The passage to take from each place: the one that the report lists, or else the only one there
-// is.
-fn printed_signs(district: District, report: Str) -> Map<Size, Passage> {
-  rows = rows_under(report, "PROPOSED SIGN AT")
-  var signs = Map<Size, Passage>()
-  for at in model.places_with_a_way_out(district) {
-    if district.places[at].is_exit { continue }
-    var choices = district.passages.filter(passage => passage.from == at or passage.to == at)
-    if rows.first_where(row => row[0] == district.places[at].name) is some(row) {
-      choices.retain(passage => passage.name == row[1])
-    }
-
-    expect choices.size == 1
-    signs[at] = choices[0]
-  }
-
-  // Each row also says where its sign leads next, and in the end.
-  for row in rows {
-    var walk: List<Size> = [
-      district.places.find_where(place => place.name == row[0]) else panic("no such place"),
-    ]
-    while signs.get(walk[walk.size - 1]) is some(passage) {
-      next = model.far_end(passage, walk[walk.size - 1]) else panic("the way is barred")
-      expect not walk.has(next)
-      walk.push(next)
-    }
-
-    expect row.size == if district.has_sign_lines() { 5 } else { 4 }
-    expect row[2..4] == [district.places[walk[1]].name, district.places[walk[walk.size - 1]].name]
-  }
-
-  signs
-}
-
-type SampleStep = Int where 1 <= it <= 3
-
 test "people who follow the printed signs one by one give the printed numbers" (
   seed: u64,
   step: SampleStep,
@@ -726,20 +639,6 @@ test "people who follow the printed signs one by one give the printed numbers" (
     }
   })
 }
-
-// Anyone who goes through the one-way gate can only leave by B.
-const platform_plan = """
-  area hall people=90
-  area platform people=25
-  junction lobby
-  exit A
-  exit B
-  corridor link hall lobby length=15 width=2
-  corridor gate lobby platform length=5 width=2 one-way
-  stairs A hall A length=18 width=1.5
-  stairs B platform B length=4 width=3
-  sign hall link
-  """
 
 test "refuses a sign against a one-way passage, even for a listing that needs no signs"
     with scenarios {
@@ -817,23 +716,6 @@ test "with no sign line, today's signs are the nearest-exit ones from before --c
     ).stdout.contains("\n4,link,lobby,hall,15,7\n")
   })
 }
-
-// Its signs send everyone up the narrower stairs.
-const gates_and_cafe_plan = """
-  area gates people=150
-  area cafe people=40
-  junction west
-  junction east
-  exit W
-  exit E
-  corridor west-walk gates west length=20 width=2
-  corridor east-walk gates east length=30 width=3
-  corridor cafe-door cafe east length=5 width=1
-  stairs W west W length=9 width=1.5
-  stairs E east E length=9 width=3
-  sign gates west-walk
-  sign east east-walk
-  """
 
 test "a plan with sign lines has today's signs timed, and set beside the proposed ones"
     with scenarios {
@@ -1061,24 +943,6 @@ test "the report's signs, hung in place of the plan's, move everyone as they wer
   })
 }
 
-const station_plan: [u8] = embed "../examples/station.plan"
-
-const station_signs = """
-  sign gates west-1
-  sign plaza main-2
-  sign north-west A1
-  sign north A2
-  sign north-east A3
-  sign east east-1
-  sign south-west C1
-  sign south south-1
-  sign south-east C2
-  sign ramen-street ramen-north
-  sign food-hall food-south
-  sign fashion-lane fashion-north
-
-  """
-
 test "tries losing each of the example station's stairways, under its proposed signs"
     with scenarios {
   stdout = """
@@ -1119,13 +983,6 @@ test "a lost flight may leave no way out, or take too many steps" with scenarios
       "following today's signs takes over 42 steps: use a longer step, or raise --max-steps",
     )
   })
-}
-
-fn number(text: Str) -> Int { text.to_int() else panic("it isn't a number") }
-
-// The step in which the last person comes up, in a listing of moves.
-fn last_arrival(listing: Str) -> Int {
-  listing.lines()[1..].map(line => number(line.cut_last(',').1 else "")).max() else 0
 }
 
 test "each lost flight's row agrees with runs that close it, and the worst come first" (
@@ -1373,13 +1230,6 @@ const foot_plan = """
 
   """
 
-// The rows of the report's signs that ask for a change.
-fn changes(options: Str, input: Str) -> List<Text> {
-  rows = rows_under(run_command("- {options}", input: input).stdout, "PROPOSED SIGN AT")
-  expect not rows.is_empty()
-  rows.filter(row => row[4] != "same").map(row => "{row[0]} {row[1]}")
-}
-
 test "a blocked sign is changed though nobody passes, and so are those that would make a circle"
     with scenarios {
   with_tool(() => {
@@ -1472,11 +1322,6 @@ test "leaving signs changes no time, count or passed sign, and no other signs ne
   })
 }
 
-// Corridors between two exits change nobody's route, but this many more make a district large.
-fn street_lines(count: Int, ends: Str) -> Text {
-  List.filled_by(count, at => "corridor street-{at} {ends} length=5 width=1\n").join("")
-}
-
 // The two crowds in a large district, under their best signs, and one person in a kiosk.
 fn kiosk_plan(doors: Str) -> Text {
   "{two_crowds_plan}\n{two_crowds_signs}{street_lines(10, "X1 X2")}area kiosk people=1\n{doors}\n"
@@ -1524,34 +1369,6 @@ test "the crowds keep their good signs if turning a blocked one makes a circle" 
     expect run_command("- --close lobby-stairs --show proposed", input: input)
       == CommandResult { stdout: "{signs_with_kiosk_turned}sign lobby k1\n" }
   })
-}
-
-// The clearing time and the total time of a listing of moves, in steps.
-fn times_of(district: District, listing: Str) -> (Int, Int) {
-  var total = 0
-  for line in listing.lines()[1..] {
-    [_, _, _, to, people, arrival] = line.split(',').list() else panic("a move has six cells")
-    if district.places.any(place => place.is_exit and place.name == to) {
-      total += number(people) * number(arrival)
-    }
-  }
-
-  (last_arrival(listing), total)
-}
-
-// What `--show signed` lists for the plan, and what it would list for the model's repaired signs.
-fn proposed_and_repaired_moves(input: Str, closed: Str) -> (Text, Text) {
-  planned = plan.parse(input)
-  var repaired = input.lines().filter(line => not line.starts_with("sign ")).join("\n")
-  for place, passage in model.repaired_passages(planned, planned.with_closed([closed])) {
-    repaired.add("\nsign {planned.places[place].name} {passage.name}")
-  }
-
-  runs = [("signed", input), ("today", repaired[..])].map(
-    ((show, text)) => run_command("- --close {closed} --show {show}", input: text)
-  )
-  expect runs.all(run => run.exit_code == 0)
-  (runs[0].stdout, runs[1].stdout)
 }
 
 // The search seldom misses a sample's best signs, so the two crowds stand beside it in one plan.

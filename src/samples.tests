@@ -7,6 +7,9 @@ import ./plan
 // With a step of 1 s and this pace, a width is a capacity and a length is a number of steps.
 const unit_pace = Pace { speed: 1, density: 1 }
 
+// A step for a sample, short enough for the models to follow.
+pub type SampleStep = Int where 1 <= it <= 3
+
 // A tangle with up to this many places. It may have parallel, one-way and closed passages, places
 // that are cut off, and no exit at all.
 pub fn tangle(seed: u64, max_places: Int) -> District {
