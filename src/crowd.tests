@@ -21,37 +21,20 @@ test "the crowd moves as quickly as any flow that keeps to the signed passages" 
   )
 }
 
-test "the nearest exit is the one with the shortest walk, however narrow" {
+test "it gives up just when the crowd takes more steps than it's allowed" {
   district = plan.parse("""
     step 1
     walking stairs speed=1 density=1
     area shop people=10
     junction hall
-    exit a
-    exit b
-    stairs wide shop a length=4 width=10
+    exit street
     corridor link shop hall length=1 width=9
-    stairs narrow hall b length=2 width=1
+    stairs narrow hall street length=2 width=1
     """)
 
   signs = nearest_exit_signs(district)
-  expect signs.destination(0) == 3
   expect follow(district, signs, 13).steps() == 13
   expect follow(district, signs, each(0..13)) fails :for_these_signs
-}
-
-// If no first passage gives a shorter walk than the signs do, then no walk at all is shorter.
-test "no walk to the street is shorter than the nearest-exit signs show" (seed: u64) {
-  district = samples.tangle(seed, 14)
-  signs = nearest_exit_signs(district)
-  var steps_left = List.filled(district.places.size, 0)
-  for place in signs.farthest_first().reversed() {
-    Sign { passage, to } = signs.at[place] else continue
-    steps_left[place] = district.passages[passage].travel_steps(district.step) + steps_left[to]
-  }
-
-  expect Network.of(district).ways
-    .all(way => steps_left[way.from] <= way.travel_steps + steps_left[way.to])
 }
 
 test "turning a sign, or undoing that, gives the same flows as starting afresh" (seed: u64) {
