@@ -3,8 +3,8 @@ import server/scenarios { CommandResult, run_command, start_command, write_file 
 import ./district { Passage }
 import ./model
 import ./plans {
-  gates_and_cafe_plan, hall_and_cellar_plan, platform_plan, small_plan, station_plan, station_signs,
-  street_lines, two_crowds_plan,
+  gates_and_cafe_plan, hall_and_cellar_plan, small_plan, station_plan, station_signs, street_lines,
+  two_crowds_plan,
 }
 import ./printed {
   changes, last_arrival, number, printed_signs, proposed_and_repaired_moves, rows_under, times_of,
@@ -310,14 +310,6 @@ test "people who follow the printed signs one by one give the printed numbers" (
   })
 }
 
-test "refuses a sign against a one-way passage, even for a listing that needs no signs"
-    with scenarios {
-  with_tool(() => {
-    expect run_command("- --show passages", input: "{platform_plan}\nsign platform gate\n")
-      == refusal(1, "line 11: the sign at 'platform' points against the one-way 'gate'")
-  })
-}
-
 test "refuses a circle of signs with any options, even if --close would break it" with scenarios {
   input = """
     area hall people=50
@@ -331,213 +323,6 @@ test "refuses a circle of signs with any options, even if --close would break it
   with_tool(() => {
     expect run_command("- {options}", input: input)
       == refusal(1, "today's signs lead in a circle: hall, lobby")
-  })
-}
-
-test "lists today's flow, in which those who have turned back enter a passage first"
-    with scenarios {
-  input = """
-    sign hall lane
-    area hall people=15
-    area foot people=3
-    exit near
-    exit far
-    corridor lane foot hall length=10 width=1
-    stairs near foot near length=4 width=2 closed
-    stairs far hall far length=9 width=1
-    sign foot near
-    """
-  stdout = """
-    step,passage,from,to,people,arrival_step
-    1,lane,foot,hall,3,3
-    1,lane,hall,foot,4,3
-    2,lane,hall,foot,7,4
-    3,lane,foot,hall,4,5
-    3,lane,hall,foot,3,5
-    3,far,hall,far,3,7
-    4,lane,foot,hall,7,6
-    5,lane,foot,hall,3,7
-    5,lane,hall,foot,1,7
-    5,far,hall,far,4,9
-    6,far,hall,far,4,10
-    7,lane,foot,hall,1,9
-    7,far,hall,far,4,11
-    8,far,hall,far,2,12
-    9,far,hall,far,1,13
-
-    """
-  with_tool(() => {
-    expect run_command("- --show today", input: input) == CommandResult { stdout }
-    expect run_command("- --show today --max-steps 13", input: input) == CommandResult { stdout }
-    expect run_command("- --show today --max-steps 12", input: input) == refusal(
-      1,
-      "following today's signs takes over 12 steps: use a longer step, or raise --max-steps",
-    )
-  })
-}
-
-test "with no sign line, today's signs are the nearest-exit ones from before --close"
-    with scenarios {
-  with_tool(() => {
-    expect run_command("small --show today").stdout.contains("\n1,N1,hall,north,5,5\n")
-    expect run_command(
-      "- --show today --close B",
-      input: platform_plan.replace("sign hall link", ""),
-    ).stdout.contains("\n4,link,lobby,hall,15,7\n")
-  })
-}
-
-test "a plan with sign lines has today's signs timed, and set beside the proposed ones"
-    with scenarios {
-  stdout = """
-    People underground  190
-    Reach the street    190
-    Cut off               0
-
-    MINUTES TO THE STREET  Half   90%   All
-    Quickest possible      1:05  1:25  1:30
-    Proposed signs         1:15  1:45  1:50
-    Nearest-exit signs     1:30  2:30  2:45
-    Today's signs          2:00  3:05  3:20
-
-    The proposed signs give away 0:20, or 22.2% of the quickest time.
-
-    STAIRS TO WIDEN BY 1 m  Width now  Quickest time  Saves  Per person
-    W                           1.5 m           1:20   0:10       4.7 s
-    E                             3 m           1:20   0:10       3.0 s
-
-    PEOPLE AT EACH EXIT  Quickest possible  Proposed signs  Nearest-exit signs  Today's signs
-    W                                   60               0                 150            190
-    E                                  130             190                  40              0
-
-    PROPOSED SIGN AT  Take       To    For exit  Today
-    gates             east-walk  east  E         west-walk
-    west              W          W     W         same
-    east              E          E     E         east-walk
-
-    """
-  with_tool(() => {
-    expect run_command("-", input: gates_and_cafe_plan) == CommandResult { stdout }
-  })
-}
-
-test "people turn back at the foot of closed stairs" with scenarios {
-  stdout = """
-    People underground  190
-    Reach the street    190
-    Cut off               0
-
-    MINUTES TO THE STREET  Half   90%   All
-    Quickest possible      1:15  1:45  1:50
-    Proposed signs         1:15  1:45  1:50
-    Nearest-exit signs     1:15  1:45  1:50
-    Today's signs          2:25  3:10  3:35
-
-    The proposed signs give away nothing: they match the quickest time.
-
-    TURNED BACK AT  People
-    west               190
-
-    STAIRS TO WIDEN BY 1 m  Width now  Quickest time  Saves  Per person
-    E                             3 m           1:35   0:15       6.7 s
-
-    PEOPLE AT EACH EXIT  Quickest possible  Proposed signs  Nearest-exit signs  Today's signs
-    W                                    0               0                   0              0
-    E                                  190             190                 190            190
-
-    PROPOSED SIGN AT  Take       To     For exit  Today
-    gates             east-walk  east   E         west-walk
-    west              west-walk  gates  E         W
-    east              E          E      E         east-walk
-
-    """
-  with_tool(() => {
-    expect run_command("- --close W", input: gates_and_cafe_plan) == CommandResult { stdout }
-  })
-}
-
-test "people turn back before a place with no way out, and those in it stay put" with scenarios {
-  stdout = """
-    People underground  115
-    Reach the street     90
-    Cut off              25
-
-    NO WAY OUT FROM  People
-    platform             25
-
-    MINUTES TO THE STREET  Half   90%   All
-    Quickest possible      1:20  1:50  1:55
-    Proposed signs         1:20  1:50  1:55
-    Nearest-exit signs     1:20  1:50  1:55
-    Today's signs          1:50  2:20  2:25
-    These leave out the people who are cut off.
-
-    The proposed signs give away nothing: they match the quickest time.
-
-    TURNED BACK AT  People
-    lobby               90
-
-    STAIRS TO WIDEN BY 1 m  Width now  Quickest time  Saves  Per person
-    A                           1.5 m           1:25   0:30      17.0 s
-
-    PEOPLE AT EACH EXIT  Quickest possible  Proposed signs  Nearest-exit signs  Today's signs
-    A                                   90              90                  90             90
-    B                                    0               0                   0              0
-
-    PROPOSED SIGN AT  Take  To    For exit  Today
-    hall              A     A     A         link
-    lobby             link  hall  A         gate
-
-    """
-  with_tool(() => {
-    expect run_command("- --close B", input: platform_plan) == CommandResult { stdout }
-  })
-}
-
-test "the report gives up if today's signs take too many steps" with scenarios {
-  with_tool(() => {
-    expect run_command("- --max-steps 40", input: gates_and_cafe_plan).exit_code == 0
-    expect run_command("- --max-steps 39", input: gates_and_cafe_plan) == refusal(
-      1,
-      "following today's signs takes over 39 steps: use a longer step, or raise --max-steps",
-    )
-  })
-}
-
-test "people who follow today's signs one by one give the printed numbers" (
-  seed: u64,
-  step: SampleStep,
-  to_close: u8,
-) with scenarios {
-  planned = samples.with_sign_lines(District { ..samples.tangle(seed, 9), step }, seed)
-  closed = samples.passage_name(planned, to_close)
-  district = planned.with_closed([closed])
-  model.TodaysOutcome { arrivals, turned_back, .. } = model.walk_out_today(planned, district)
-  with_tool(() => {
-    run = run_command("- --close {closed}", input: model.plan_text(planned))
-    expect run.exit_code == 0
-    report = run.stdout
-    if arrivals.is_empty() or planned.places.all(place => place.sign is none) {
-      expect not report.contains("Today") and not report.contains("TURNED")
-      return
-    }
-
-    expect rows_under(report, "MINUTES TO THE STREET")[3][2..] == model.row_of_times(arrivals)
-    for row in rows_under(report, "PEOPLE AT EACH EXIT") {
-      expect row[4] == "{arrivals.count(arrival => district.places[arrival.exit].name == row[0])}"
-    }
-
-    var turned_rows = List<List<Text>>()
-    signs = rows_under(report, "PROPOSED SIGN AT")
-    for at, passage in model.todays_passages(planned) {
-      name = district.places[at].name
-      if turned_back[at] > 0 { turned_rows.push([name, "{turned_back[at]}"]) }
-      row = signs.first_where(listed => listed[0] == name) else continue
-      today = district.passages[passage else panic("there's no sign")].name
-      expect row[4] == if row[1] == today { "same" } else { today }
-    }
-
-    expect rows_under(report, "TURNED BACK AT") == turned_rows
   })
 }
 

@@ -1,5 +1,8 @@
+import server/scenarios { run_command }
+import ./main { refusal, with_tool }
 import ./model
 import ./plan
+import ./plans { platform_plan }
 import ./samples
 
 // The nearest-exit signs lead from the shop through the hall, the lobby and the landing.
@@ -26,6 +29,25 @@ test "a place with no sign line has its nearest-exit sign" {
     Sign { passage: 4, to: 4 },
     none,
   ]
+}
+
+test "with no sign line, today's signs are the nearest-exit ones from before --close"
+    with scenarios {
+  with_tool(() => {
+    expect run_command("small --show today").stdout.contains("\n1,N1,hall,north,5,5\n")
+    expect run_command(
+      "- --show today --close B",
+      input: platform_plan.replace("sign hall link", ""),
+    ).stdout.contains("\n4,link,lobby,hall,15,7\n")
+  })
+}
+
+test "refuses a sign against a one-way passage, even for a listing that needs no signs"
+    with scenarios {
+  with_tool(() => {
+    expect run_command("- --show passages", input: "{platform_plan}\nsign platform gate\n")
+      == refusal(1, "line 11: the sign at 'platform' points against the one-way 'gate'")
+  })
 }
 
 test "a circle is named without the places that only lead to it" {
