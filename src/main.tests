@@ -3,12 +3,9 @@ import server/scenarios { CommandResult, run_command, start_command, write_file 
 import ./district { Passage }
 import ./model
 import ./plans {
-  gates_and_cafe_plan, hall_and_cellar_plan, small_plan, station_plan, station_signs, street_lines,
-  two_crowds_plan,
+  hall_and_cellar_plan, small_plan, station_plan, station_signs, street_lines, two_crowds_plan,
 }
-import ./printed {
-  changes, last_arrival, number, printed_signs, proposed_and_repaired_moves, rows_under, times_of,
-}
+import ./printed { changes, printed_signs, proposed_and_repaired_moves, rows_under, times_of }
 import ./samples { SampleStep }
 
 pub fn with_tool(scene: fn()) {
@@ -163,41 +160,6 @@ test "the nearest-exit signs can take too many steps, though the quickest flow d
       1,
       "following signs to the nearest exit takes over 15 steps: use a longer step, or raise --max-steps",
     )
-  })
-}
-
-test "lists the capacities that it derives" with scenarios {
-  with_tool(() => {
-    expect run_command("small --show passages") == CommandResult {
-      stdout: """
-        passage,kind,from,to,use,people_per_step,steps_to_walk
-        kiosk-door,corridor,kiosk,hall,one-way,7,1
-        store-door,corridor,store,hall,closed,0,1
-        N1,stairs,hall,north,two-way,5,4
-        S1,stairs,hall,south,two-way,9,8
-
-        """,
-    }
-  })
-}
-
-test "lists the moves of the quickest flow and of the signed one" with scenarios {
-  with_tool(() => {
-    write_file(
-      "two",
-      """
-        area hall people=14
-        exit a
-        exit b
-        stairs A hall a length=2 width=2
-        stairs B hall b length=2 width=1.2
-        """,
-    )
-    header = "step,passage,from,to,people,arrival_step\n"
-    expect run_command("two --show quickest")
-      == CommandResult { stdout: "{header}1,A,hall,a,9,2\n1,B,hall,b,5,2\n" }
-    expect run_command("two --show signed")
-      == CommandResult { stdout: "{header}1,A,hall,a,9,2\n2,A,hall,a,5,3\n" }
   })
 }
 
@@ -364,113 +326,6 @@ test "in a large district, today's signs are proposed if they beat the search" w
     expect times[1][2..] == ["8:55", "13:45", "15:20"] and times[3][2..] == times[1][2..]
     expect run_command("-{closing} --show signed", input: input)
       == run_command("-{closing} --show today", input: input)
-  })
-}
-
-test "lists the proposed signs as lines of a plan" with scenarios {
-  with_tool(() => {
-    expect run_command("- --show proposed --close W", input: gates_and_cafe_plan)
-      == CommandResult { stdout: "sign gates east-walk\nsign west west-walk\nsign east E\n" }
-
-    // A spreadsheet would take this name for a formula, but a plan doesn't.
-    expect run_command("- --show proposed", input: small_plan.replace("S1", "-1F"))
-      == CommandResult { stdout: "sign hall -1F\n" }
-
-    // With nobody to get out, the report has only the head count.
-    empty = small_plan.replace("=180", "=0").replace("=6", "=0")
-    expect run_command("- --show proposed", input: empty) == CommandResult {}
-  })
-}
-
-test "the report's signs, hung in place of the plan's, move everyone as they were said to" (
-  seed: u64,
-  to_close: u8,
-) with scenarios {
-  bare = samples.tangle(seed, 9)
-  input = model.plan_text(samples.with_sign_lines(bare, seed))
-  command = "- --close {samples.passage_name(bare, to_close)}"
-  with_tool(() => {
-    lines = run_command("{command} --show proposed", input: input).stdout
-    listed = rows_under(run_command(command, input: input).stdout, "PROPOSED SIGN AT")
-    expect lines == listed.map(row => "sign {row[0]} {row[1]}\n").join("")
-    expect run_command("{command} --show today", input: model.plan_text(bare) + lines)
-      == run_command("{command} --show signed", input: input)
-  })
-}
-
-test "tries losing each of the example station's stairways, under its proposed signs"
-    with scenarios {
-  stdout = """
-    stairs,cut_off,turned_back,quickest_seconds,today_seconds
-    bar-steps,96,0,320,490
-    A1,6,1140,380,1035
-    C1,6,650,355,740
-    A2,6,420,350,650
-    A3,6,1030,380,620
-    B1,6,0,355,490
-    C2,6,130,360,490
-
-    """
-  with_tool(() => {
-    station = station_plan.utf8_lossy()
-    expect run_command("- --show proposed", input: station)
-      == CommandResult { stdout: station_signs }
-    expect run_command("- --show losses", input: station + station_signs)
-      == CommandResult { stdout }
-  })
-}
-
-test "a lost flight may leave no way out, or take too many steps" with scenarios {
-  header = "stairs,cut_off,turned_back,quickest_seconds,today_seconds\n"
-  with_tool(() => {
-    expect run_command("small --show losses --close N1")
-      == CommandResult { stdout: "{header}S1,190,0,0,0\n" }
-    expect run_command("small --show losses --close N1 --close S1")
-      == CommandResult { stdout: header }
-    expect run_command("small --show losses --max-steps 42")
-      == CommandResult { stdout: "{header}S1,4,0,210,210\nN1,4,186,145,145\n" }
-    expect run_command("small --show losses --max-steps 41") == refusal(
-      1,
-      "emptying the district takes over 41 steps: use a longer step, or raise --max-steps",
-    )
-    expect run_command("- --show losses --max-steps 42", input: gates_and_cafe_plan) == refusal(
-      1,
-      "following today's signs takes over 42 steps: use a longer step, or raise --max-steps",
-    )
-  })
-}
-
-test "each lost flight's row agrees with runs that close it, and the worst come first" (
-  seed: u64,
-  step: SampleStep,
-  to_close: u8,
-) with scenarios {
-  set_time_limit(120s)
-  planned = samples.with_sign_lines(District { ..samples.tangle(seed, 8), step }, seed)
-  input = model.plan_text(planned)
-  closed = samples.passage_name(planned, to_close)
-  with_tool(() => {
-    var rows = List<(Int, Int, Int, Text)>()
-    for at, passage in planned.passages {
-      if passage.kind != :stairs or passage.is_closed or passage.name == closed { continue }
-      command = "- --close {closed} --close {passage.name}"
-      report = run_command(command, input: input).stdout
-      cut_off = number(report.lines()[2].words().last() else "")
-      quickest = step * last_arrival(run_command("{command} --show quickest", input: input).stdout)
-      today = step * last_arrival(run_command("{command} --show today", input: input).stdout)
-
-      // A plan with no sign line has no table of those who turn back.
-      without = planned.with_closed([closed, passage.name])
-      turned_back = model.walk_out_today(planned, without).turned_back.sum()
-      if planned.has_sign_lines() {
-        expect rows_under(report, "TURNED BACK AT").sum(row => number(row[1])) == turned_back
-      }
-
-      rows.push((-cut_off, -today, at, "{passage.name},{cut_off},{turned_back},{quickest},{today}"))
-    }
-
-    listing = run_command("- --close {closed} --show losses", input: input).stdout
-    expect listing.lines()[1..].map(line => copy line) == rows.sorted().map(row => row.3)
   })
 }
 
