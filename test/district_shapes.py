@@ -4,10 +4,9 @@
 Each layout is measured against a square one, in processor time, so a slow or busy machine passes too.
 """
 import math
-import os
 import random
-import resource
-import subprocess
+
+from program import processor_seconds_so_far, run
 
 JUNCTIONS, SHOPS_AT_A_JUNCTION = 300, 3
 TIMES_AS_LONG = 10
@@ -36,19 +35,10 @@ def plan(rows, exits=24, corridor_widths=(2, 3, 4, 6, 8), stairs_widths=(1.5, 2.
     return "\n".join(lines)
 
 
-def is_reported(text, seconds=None):
-    def limit_time():
-        if seconds is not None:
-            resource.setrlimit(resource.RLIMIT_CPU, (seconds, seconds))
-
-    return subprocess.run([os.environ["PROGRAM"], "-"], input=text, text=True,
-                          stdout=subprocess.DEVNULL, preexec_fn=limit_time).returncode == 0
-
-
-assert is_reported(plan(rows=15))
-allowed = math.ceil(TIMES_AS_LONG * resource.getrusage(resource.RUSAGE_CHILDREN).ru_utime)
+run(plan(rows=15))
+allowed = math.ceil(TIMES_AS_LONG * processor_seconds_so_far())
 
 layouts = [dict(rows=rows, exits=exits) for rows, exits in ((1, 6), (1, 24), (2, 24), (3, 24), (15, 48))]
 layouts += [dict(rows=rows, corridor_widths=(1, 1.5, 2), stairs_widths=(6, 8)) for rows in (3, 15)]
-too_slow = [layout for layout in layouts if not is_reported(plan(**layout), allowed)]
-assert not too_slow, f"these failed or took over {allowed} s: {too_slow}"
+for layout in layouts:
+    run(plan(**layout), processor_seconds=allowed, name=layout)

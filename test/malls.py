@@ -1,9 +1,7 @@
 """Plans of 900 shops and 24 exits for the scripts that time the built program, $PROGRAM."""
-import os
 import random
-import re
-import resource
-import subprocess
+
+from program import run
 
 CORES = 4
 
@@ -42,18 +40,5 @@ BACK_DOORS = dict(rows=2, back_doors=True)
 
 
 def timely_output(show, leeway=1, **layout):
-    """The limit is in processor time, so that a busy machine passes too."""
     seconds = leeway * (60 if layout["step"] == 1 else 10)
-
-    def limit_time():
-        resource.setrlimit(resource.RLIMIT_CPU, (CORES * seconds, CORES * seconds))
-
-    run = subprocess.run([os.environ["PROGRAM"], "-", "--show", show], input=plan(**layout), text=True,
-                         stdout=subprocess.PIPE, preexec_fn=limit_time)
-    assert run.returncode == 0, f"--show {show} failed, or needs over {seconds} s of {CORES} cores: {layout}"
-    return run.stdout
-
-
-def clearing_seconds(report, title):
-    minutes, seconds = re.search(rf"^{title} .* (\d+):(\d+)$", report, re.MULTILINE).groups()
-    return 60 * int(minutes) + int(seconds)
+    return run(plan(**layout), "--show", show, processor_seconds=CORES * seconds, name=layout)

@@ -5,7 +5,8 @@ To try them with steps of 1 s, give 1 as the argument.
 """
 import sys
 
-from malls import BACK_DOORS, EXITS_AT_ONE_END, clearing_seconds, timely_output
+from malls import BACK_DOORS, EXITS_AT_ONE_END, timely_output
+from program import clearing_seconds
 
 step = int(sys.argv[1]) if len(sys.argv) > 1 else 5
 for layout, quickest, proposed in ((EXITS_AT_ONE_END, 45 * 60 + 20, 91 * 60 + 35), (BACK_DOORS, 11 * 60, 15 * 60 + 45)):

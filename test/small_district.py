@@ -4,10 +4,9 @@
 These have the most sets of signs that we could fit in 24 passages. Everyone leaves by one flight of
 stairs, so most signs take about as long as each other, and few can be given up early.
 """
-import os
 import random
-import resource
-import subprocess
+
+from program import run
 
 PROCESSOR_SECONDS = 30  # They take up to 5, and this leaves room for a slow machine.
 
@@ -29,17 +28,11 @@ def plan(corridors, stairs_width, shops, people, longest_door):
     return "\n".join(lines)
 
 
-def limit_time():
-    resource.setrlimit(resource.RLIMIT_CPU, (PROCESSOR_SECONDS, PROCESSOR_SECONDS))
-
-
 districts = [(corridors, stairs_width, shops, 5000, 30) for corridors in (RING, WHEEL)
              for stairs_width, shops in ((1.2, 0), (6, 0), (1.2, 900), (6, 900))]
 
 # Here hundreds of shops reach each junction, all at different times.
 districts.append((WHEEL, 1.2, 3000, 6000, 3000))
 for district in districts:
-    run = subprocess.run([os.environ["PROGRAM"], "-"], input=plan(*district),
-                         stdout=subprocess.PIPE, text=True, preexec_fn=limit_time)
-    assert run.returncode == 0, f"failed or too slow: {district}"
-    assert "Proposed signs" in run.stdout and "too large" not in run.stdout
+    report = run(plan(*district), processor_seconds=PROCESSOR_SECONDS, name=district)
+    assert "Proposed signs" in report and "too large" not in report
