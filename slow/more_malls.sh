@@ -3,6 +3,6 @@
 # Set PROGRAM to the built program's path.
 set -e
 cd "$(dirname "$0")/../test"
-./reviewed_malls.py 1
+./long_malls.py 1
 ./drawn_malls.py 24 5
 ./drawn_malls.py 8 1
