@@ -4,141 +4,130 @@
 The replay works from the plan's own numbers, and has to agree with the printed report.
 """
 import csv
+import dataclasses
 import io
 import math
-import os
-import random
 import re
-import resource
-import subprocess
 from collections import Counter
 from fractions import Fraction
 
-STEP = 5
+from malls import JUNCTIONS, Layout, draw_plan
+from program import clearing_seconds, last_cell, processor_seconds_so_far, rows_under, run
+
 SPEED = {"corridor": Fraction("1"), "stairs": Fraction("0.45")}
 DENSITY = {"corridor": Fraction("1.5"), "stairs": Fraction("2")}
-ROWS, COLUMNS, SHOPS_AT_A_JUNCTION, EXITS = 15, 20, 3, 24
-
-rng = random.Random(1)
-lines, people, passages, exits = [f"step {STEP}"], Counter(), {}, set()
-shut_in = 0
 
 
-def add_passage(kind, name, a, b, length, width, closed=False):
-    lines.append(f"{kind} {name} {a} {b} length={length} width={width}" + " closed" * closed)
-    capacity = 0 if closed else math.floor(Fraction(width) * SPEED[kind] * DENSITY[kind] * STEP)
-    passages[name] = ({a, b}, capacity, math.ceil(length / (SPEED[kind] * STEP)))
+def listing(plan_text, show, *options):
+    return list(csv.DictReader(io.StringIO(run(plan_text, "--show", show, *options))))
 
 
-for row in range(ROWS):
-    for column in range(COLUMNS):
-        here = f"j{row}-{column}"
-        lines.append(f"junction {here}")
-        for r, c in ((row + 1, column), (row, column + 1)):
-            if r < ROWS and c < COLUMNS:
-                there = f"j{r}-{c}"
-                add_passage("corridor", here + there, here, there, rng.randint(10, 40), rng.choice("23468"))
-        for number in range(SHOPS_AT_A_JUNCTION):
-            shop, closed = f"{here}-shop{number}", rng.random() < 0.01
-            people[shop] = rng.randint(5, 80)
-            shut_in += people[shop] * closed
-            lines.append(f"area {shop} people={people[shop]}")
-            add_passage("corridor", f"{shop}-door", shop, here, 5, "1.6", closed)
-
-for number in range(EXITS):
-    name, foot = f"X{number}", f"j{rng.randrange(ROWS)}-{rng.randrange(COLUMNS)}"
-    exits.add(name)
-    lines.append(f"exit {name}")
-    add_passage("stairs", name, foot, name, rng.randint(12, 30), rng.choice(["1.5", "2.4", "4"]), number == 0)
+def shut_in(plan):
+    return sum(people for shop, people in plan.people.items() if plan.passages[f"{shop}-door"].is_closed)
 
 
-def run(*options):
-    return subprocess.run([os.environ["PROGRAM"], "-", *options], input="\n".join(lines),
-                          stdout=subprocess.PIPE, text=True, check=True).stdout
-
-
-def replay(moves):
+def replay(plan, moves):
     """Checks the moves, and returns the clearing time in seconds."""
+    capacity, travel = {}, {}
+    for name, passage in plan.passages.items():
+        metres_a_step = SPEED[passage.kind] * plan.step
+        people_a_step = Fraction(str(passage.width)) * metres_a_step * DENSITY[passage.kind]
+        capacity[name] = 0 if passage.is_closed else math.floor(people_a_step)
+        travel[name] = math.ceil(passage.length / metres_a_step)
+
     load, events = Counter(), []
     for move in moves:
-        ends, capacity, travel = passages[move["passage"]]
-        step, count = int(move["step"]), int(move["people"])
-        load[step, move["passage"]] += count
-        assert {move["from"], move["to"]} == ends and int(move["arrival_step"]) == step + travel, move
-        assert count > 0 and load[step, move["passage"]] <= capacity, move
-        events += [(step, -count, move["from"]), (step + travel, count, move["to"])]
+        name, step, count = move["passage"], int(move["step"]), int(move["people"])
+        load[step, name] += count
+        assert {move["from"], move["to"]} == set(plan.passages[name].ends), move
+        assert int(move["arrival_step"]) == step + travel[name], move
+        assert count > 0 and load[step, name] <= capacity[name], move
+        events += [(step, -count, move["from"]), (step + travel[name], count, move["to"])]
 
-    present = people.copy()
+    present = Counter(plan.people)
     for step, count, place in sorted(events, key=lambda event: (event[0], -event[1])):
         present[place] += count
         assert present[place] >= 0, (step, place)
 
-    assert sum(present[name] for name in exits) == sum(people.values()) - shut_in
-    return max(step for step, _, _ in events) * STEP
+    assert sum(present[name] for name in plan.exits()) == sum(plan.people.values()) - shut_in(plan)
+    return max(step for step, _, _ in events) * plan.step
 
 
-report = run()
+def check_report(plan, signed_moves):
+    report = run(plan.text())
+    assert shut_in(plan) > 0 and last_cell(report, "Cut off") == f"{shut_in(plan):,}"
+    assert last_cell(report, "Reach the street") == f"{sum(plan.people.values()) - shut_in(plan):,}"
+
+    quickest, signed = replay(plan, listing(plan.text(), "quickest")), replay(plan, signed_moves)
+    assert quickest == clearing_seconds(report, "Quickest possible")
+    assert signed == clearing_seconds(report, "Proposed signs")
+
+    # The nearest-exit signs take several times as long here, so this shows that the search works.
+    assert quickest <= signed <= 1.15 * quickest, (quickest, signed)
+
+    signs = {at: passage for at, passage, _, _ in rows_under(report, "PROPOSED SIGN AT")}
+    assert len(signs) == JUNCTIONS
+    for move in signed_moves:
+        assert move["passage"] == signs.get(move["from"], move["from"] + "-door"), move
 
 
-def last_cell(title):
-    return re.search(rf"^{title} .* (\S+)$", report, re.MULTILINE)[1]
+def checked_losses(plan, sign_lines):
+    """Losing each flight in turn takes about a second of processor time."""
+    before = processor_seconds_so_far()
+    losses = listing(plan.text() + sign_lines, "losses")
+    assert processor_seconds_so_far() - before < 30
+    open_flights = [name for name in plan.exits() if not plan.passages[name].is_closed]
+    assert sorted(loss["stairs"] for loss in losses) == sorted(open_flights)
+    return losses
 
 
-def reported_seconds(title):
-    minutes, seconds = last_cell(title).split(":")
-    return 60 * int(minutes) + int(seconds)
+def check_loss_against_closing(plan, sign_lines, loss):
+    report = run(plan.text() + sign_lines, "--close", loss["stairs"])
+    today_moves = listing(plan.text() + sign_lines, "today", "--close", loss["stairs"])
+    turned_back = sum(int(row[1].replace(",", "")) for row in rows_under(report, "TURNED BACK AT"))
+    assert all(move["passage"] != loss["stairs"] for move in today_moves)
+    assert int(loss["cut_off"]) == shut_in(plan)
+    assert int(loss["turned_back"]) == turned_back
+    assert int(loss["quickest_seconds"]) == clearing_seconds(report, "Quickest possible")
+    assert int(loss["today_seconds"]) == clearing_seconds(report, "Today's signs") == replay(plan, today_moves)
 
 
-assert shut_in > 0 and last_cell("Cut off") == f"{shut_in:,}"
-assert last_cell("Reach the street") == f"{sum(people.values()) - shut_in:,}"
+def nearly_empty(plan):
+    """Only one shop in each row keeps its people."""
+    people = {shop: count if re.fullmatch(r"j\d+-7-shop0", shop) else 0 for shop, count in plan.people.items()}
+    return dataclasses.replace(plan, people=people)
 
-quickest_moves = list(csv.DictReader(io.StringIO(run("--show", "quickest"))))
-signed_moves = list(csv.DictReader(io.StringIO(run("--show", "signed"))))
-quickest, signed = replay(quickest_moves), replay(signed_moves)
-assert quickest == reported_seconds("Quickest possible")
-assert signed == reported_seconds("Proposed signs")
 
-# The nearest-exit signs take several times as long here, so this shows that the search works.
-assert quickest <= signed <= 1.15 * quickest, (quickest, signed)
+def check_unpassed_signs_stay(plan, sign_lines, lost_flights):
+    """No sign that nobody passes is changed, but for one that points up a lost flight.
 
-sign_rows = report.split("PROPOSED SIGN AT")[1].splitlines()[1:]
-signs = {at: passage for at, passage, _, _ in map(str.split, sign_rows)}
-assert len(signs) == ROWS * COLUMNS
-for move in signed_moves:
-    assert move["passage"] == signs.get(move["from"], move["from"] + "-door"), move
+    The flow is the one that the search finds with no sign lines.
+    """
+    options = [word for flight in lost_flights for word in ("--close", flight)]
+    searched = listing(plan.text(), "signed", *options)
+    assert listing(plan.text() + sign_lines, "signed", *options) == searched
 
-# Hang those signs, and lose each flight in turn. It takes about a second of processor time.
-lines += run("--show", "proposed").splitlines()
-assert list(csv.DictReader(io.StringIO(run("--show", "today")))) == signed_moves
-
-before = resource.getrusage(resource.RUSAGE_CHILDREN).ru_utime
-losses = list(csv.DictReader(io.StringIO(run("--show", "losses"))))
-assert resource.getrusage(resource.RUSAGE_CHILDREN).ru_utime - before < 30
-assert sorted(loss["stairs"] for loss in losses) == sorted(exits - {"X0"})
-
-worst = losses[0]
-report = run("--close", worst["stairs"])
-today_moves = list(csv.DictReader(io.StringIO(run("--close", worst["stairs"], "--show", "today"))))
-turned_rows = report.split("TURNED BACK AT")[1].split("\n\n")[0].splitlines()[1:]
-assert all(move["passage"] != worst["stairs"] for move in today_moves)
-assert int(worst["cut_off"]) == shut_in
-assert int(worst["turned_back"]) == sum(int(row.split()[1].replace(",", "")) for row in turned_rows)
-assert int(worst["quickest_seconds"]) == reported_seconds("Quickest possible")
-assert int(worst["today_seconds"]) == reported_seconds("Today's signs") == replay(today_moves)
-
-# With people in only a few shops, no sign that nobody passes is changed, but for the one that points
-# up a lost flight. The flow is the one that the search finds with no sign lines.
-hung = [line for line in lines if line.startswith("sign ")]
-bare = [line if re.match(r"area j\d+-7-shop0 ", line) else re.sub(r"people=\d+", "people=0", line)
-        for line in lines if not line.startswith("sign ")]
-for options in ((), ("--close", worst["stairs"])):
-    lines = bare
-    searched = run(*options, "--show", "signed")
-    lines = bare + hung
-    assert run(*options, "--show", "signed") == searched
-
-    passed = {move["from"] for move in csv.DictReader(io.StringIO(searched))}
-    rows = [row.split() for row in run(*options).split("PROPOSED SIGN AT")[1].splitlines()[1:]]
-    assert len(rows) == ROWS * COLUMNS and all(row[3] in exits for row in rows)
+    passed = {move["from"] for move in searched}
+    rows = rows_under(run(plan.text() + sign_lines, *options), "PROPOSED SIGN AT")
+    assert len(rows) == JUNCTIONS and plan.exits().issuperset(row[3] for row in rows)
     changed = {at: today for at, _, _, _, today in rows if at not in passed and today != "same"}
-    assert list(changed.values()) == list(options[1:]), changed
+    assert list(changed.values()) == lost_flights, changed
+
+
+def main():
+    plan = draw_plan(Layout(rows=15, share_shut_in=0.01))
+    plan.passages["X0"].is_closed = True
+    signed_moves = listing(plan.text(), "signed")
+    check_report(plan, signed_moves)
+
+    # The other checks hang the proposed signs.
+    sign_lines = run(plan.text(), "--show", "proposed")
+    assert listing(plan.text() + sign_lines, "today") == signed_moves
+
+    worst = checked_losses(plan, sign_lines)[0]
+    check_loss_against_closing(plan, sign_lines, worst)
+    for lost_flights in ([], [worst["stairs"]]):
+        check_unpassed_signs_stay(nearly_empty(plan), sign_lines, lost_flights)
+
+
+main()
