@@ -45,6 +45,21 @@ spec fn is_what_signs_give(signs: Signs, district: District, evacuation: Evacuat
     and is_quickest_under(signs, district, evacuation)
 }
 
+// What happens under today's signs. `turned_back` has a count for each place.
+type TodaysOutcome { flow: Evacuation, turned_back: List<Int> }
+
+fn TodaysOutcome.of(
+  district: District,
+  today_if_any: TodaysSigns?,
+  max_steps: Int,
+) -> TodaysOutcome? {
+  today = try today_if_any
+  TodaysOutcome {
+    flow: turning_back.follow(district, today, max_steps),
+    turned_back: today.turned_back(district),
+  }
+}
+
 // `today_if_any` is none for a plan with no sign line.
 fn full_report(district: District, today_if_any: TodaysSigns?, options: Options) -> Text {
   claim before report.head_count(_, counted) { counted.is_real(district) }
@@ -125,21 +140,20 @@ fn full_report(district: District, today_if_any: TodaysSigns?, options: Options)
   proposed_signs = propose(district, today_if_any, options.max_steps)
   nearest = crowd.follow(district, nearest_signs, options.max_steps)
   signed = crowd.follow(district, proposed_signs, options.max_steps)
+  todays_outcome = TodaysOutcome.of(district, today_if_any, options.max_steps)
   var approaches: List<Approach> = [
     Approach { title: "Quickest possible", evacuation: fastest },
     Approach { title: "Proposed signs", evacuation: signed },
     Approach { title: "Nearest-exit signs", evacuation: nearest },
   ]
   var turned_back_table: Text? = none
-  if today_if_any is some(today) {
-    todays_flow = turning_back.follow(district, today, options.max_steps)
-    turned_back = today.turned_back(district)
-    if turned_back.sum() == 0 and todays_flow.steps() < signed.steps() {
+  if todays_outcome is some(outcome) {
+    if outcome.turned_back.sum() == 0 and outcome.flow.steps() < signed.steps() {
       panic("the proposed signs are slower than today's")
     }
 
-    approaches.push(Approach { title: "Today's signs", evacuation: todays_flow })
-    turned_back_table = report.turned_back(district, turned_back)
+    approaches.push(Approach { title: "Today's signs", evacuation: outcome.flow })
+    turned_back_table = report.turned_back(district, outcome.turned_back)
   }
 
   gains = widening.rank(district, solution, options.widen)

@@ -6,8 +6,9 @@ import ./signs { Signs }
 import ./today { TodaysSigns }
 import ./widening { Gain }
 
-// One way of emptying the district, under the name that the report gives it.
-pub data Approach { title: Str, evacuation: Evacuation }
+// One way of emptying the district, under the name that the report gives it. A large district's
+// flow has millions of moves, so it's borrowed.
+pub data Approach { title: Str, evacuation: read Evacuation }
 
 // Minutes and seconds, as in 7:05.
 fn clock(district: District, steps: Int) -> Text {
