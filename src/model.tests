@@ -1,5 +1,6 @@
-// A plain model of people who follow the printed signs, written from README.md alone. It calls none
-// of the program's functions, and its times in steps only suit the samples' unit pace.
+// A plain model of people who follow the printed signs, written from README.md and NOTES.md alone.
+// It calls none of the program's functions, and its times in steps only suit the samples' unit
+// pace.
 import ./district { District, Passage }
 import ./signs { Sign }
 

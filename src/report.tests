@@ -2,7 +2,7 @@ import server/scenarios { CommandResult, run_command, write_file }
 import ./district { Passage }
 import ./main { with_tool }
 import ./model
-import ./plans { shop_and_hall_plan }
+import ./plans { shop_and_hall_plan, station_plan }
 import ./printed { printed_signs, rows_under }
 import ./samples { SampleStep }
 
@@ -39,6 +39,16 @@ test "reports on a small district" with scenarios {
 
         """,
     }
+  })
+}
+
+const readme: [u8] = embed "../README.md"
+
+test "the example station's report is the one that README.md shows" with scenarios {
+  shown = readme.utf8_lossy().replace("\n    ", "\n")
+  with_tool(() => {
+    run = run_command("-", input: station_plan.utf8_lossy())
+    expect run.exit_code == 0 and shown.contains("It prints this report:\n\n{run.stdout}\nThe ")
   })
 }
 
